@@ -1,0 +1,37 @@
+// The tables, and the rules that the database keeps about their rows.
+import server/db
+import server/idempotency_sql
+import server/jobs_sql
+
+pub type Migrations {}
+
+// At startup the server runs any of these that it hasn't run before. To change a table, add a step
+// at the end, and never edit one that has run.
+pub Migrations is db.Schema {
+  steps = [
+    // Another app has another id, so neither starts on the other's database.
+    db.app_id("01dabb33558b0573"),
+    idempotency_sql.create_table,
+    jobs_sql.create_calls_table,
+    db.step(
+      "create_account",
+      """
+        create table account (
+          id bigserial primary key,
+          name text not null,
+          role text not null check (role in ('storefront', 'warehouse', 'seller')),
+          token_hash bytea unique);
+        insert into account (name, role) values ('admin', 'seller')
+        """,
+    ),
+    db.step(
+      "create_item",
+      """
+        create table item (
+          id bigserial primary key,
+          sku text not null unique,
+          name text not null)
+        """,
+    ),
+  ]
+}
