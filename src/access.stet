@@ -5,7 +5,9 @@ import json { Json }
 import keys
 import sql { Row }
 import server/auth
+import server/db { Tx }
 import server/http
+import server/row
 import server/row_ids
 import server/tables
 import server/verbs
@@ -43,6 +45,25 @@ pub fn sign_in(request: http.SignInRequest, admin_token: keys.Key) -> auth.SignI
   })
 }
 
+pub fn account_id(caller: http.SignedIn<Text>) -> Int {
+  caller.id.to_int() else panic("sign_in only returns the ids of accounts")
+}
+
+// ## Taking turns
+
+type Shelf {}
+Shelf is tables.Shared { name = "shelf" }
+
+// Shows that a transaction holds the shelf's lock. Bundles tie items together, so one lock covers
+// all of the stock. Only a Turn gives rows in which a quantity can be changed.
+pub check Turn {}
+
+// Call this before reading anything that the change depends on.
+pub fn take_turn(edit tx: Tx) -> Turn {
+  _ = row.required(tx.one<Int>("select id from {Shelf.rows()} for update"))
+  Turn {}
+}
+
 // ## Accounts
 
 pub type Accounts {}
@@ -64,4 +85,10 @@ pub Items is row_ids.Table {
   fn column() -> row_ids.Column { Items.whole().ids_in("id") }
 }
 
-pub fn catalog(_: Seller) -> sql.Writable<Items, sql.Everyone> { Items.rows() }
+pub fn items(_: Warehouse) -> sql.Rows<Items> { Items.rows().read_only() }
+pub fn stock(_: Turn) -> sql.Writable<Items, sql.Everyone> { Items.rows() }
+
+pub type Movements {}
+Movements is tables.Shared { name = "movement" }
+
+pub fn movements(_: Warehouse) -> sql.Writable<Movements, sql.Everyone> { Movements.rows() }

@@ -33,5 +33,22 @@ pub Migrations is db.Schema {
           name text not null)
         """,
     ),
+    db.step(
+      "create_movement",
+      """
+        create table shelf (id bigint primary key check (id = 1));
+        insert into shelf (id) values (1);
+        alter table item add column on_hand bigint not null default 0 check (on_hand >= 0);
+        create table movement (
+          id bigserial primary key,
+          item_id bigint not null references item,
+          kind text not null check (kind in ('receipt', 'breakage')),
+          pieces bigint not null check (pieces > 0),
+          note text,
+          recorded_by bigint not null references account,
+          recorded_at timestamptz not null default now());
+        create index movement_by_item on movement (item_id, id)
+        """,
+    ),
   ]
 }

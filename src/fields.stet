@@ -1,4 +1,8 @@
-// The kinds of text that requests have.
+// The kinds of value that several routes read.
+import server/owned
+
+// A list's `after` and `limit`, from the query string.
+pub type Paging = owned.Wanted<500>
 
 // Words for people, in any language. Product titles on shopping sites can be long.
 pub type Name = Text where 1 <= it.char_count() <= 200

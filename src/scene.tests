@@ -2,7 +2,7 @@
 // clock.
 import json
 import keys { FakeKeys }
-import server/scenarios { TestClient, as_user }
+import server/scenarios { Reply, TestClient, as_user }
 
 const admin_token: Str = "the admin's token for tests"
 
@@ -26,4 +26,16 @@ pub fn add_account(name: Str, role: Str) -> Account {
     id,
     client: with_token(name, seller().post("/accounts/{id}/token", "").text_at("token")),
   }
+}
+
+// `kind` is "receipts" or "breakage".
+pub fn record(item: Int, kind: Str, pieces: Int) -> Reply {
+  seller().post("/items/{item}/{kind}", json.object().put("pieces", pieces).finish())
+}
+
+pub fn add_item(sku: Str, pieces: Int) -> Int {
+  body = json.object().put("sku", sku).put("name", sku).finish()
+  id = seller().post("/items", body).int_at("id")
+  if pieces > 0 { expect record(id, "receipts", pieces).status() == 200 }
+  id
 }
