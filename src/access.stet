@@ -19,6 +19,7 @@ pub type Role = storefront | warehouse | seller
 pub Role is Json
 pub Role is Row
 
+pub type Caller = http.SignedIn<Text>
 pub type Seller = http.Staff<Text>
 
 // Warehouse staff, or the seller.
@@ -45,7 +46,7 @@ pub fn sign_in(request: http.SignInRequest, admin_token: keys.Key) -> auth.SignI
   })
 }
 
-pub fn account_id(caller: http.SignedIn<Text>) -> Int {
+pub fn account_id(caller: Caller) -> Int {
   caller.id.to_int() else panic("sign_in only returns the ids of accounts")
 }
 
@@ -92,3 +93,34 @@ pub type Movements {}
 Movements is tables.Shared { name = "movement" }
 
 pub fn movements(_: Warehouse) -> sql.Writable<Movements, sql.Everyone> { Movements.rows() }
+
+// ## Listings
+
+pub type Listings {}
+
+Listings is tables.Shared {
+  name = "listing"
+  fixed = ["storefront_id"]
+}
+
+pub Listings is row_ids.Table {
+  Key = Int
+  fn column() -> row_ids.Column { Listings.whole().ids_in("id") }
+}
+
+// A storefront sees its own, and the seller and the warehouse see them all.
+pub fn visible_listings(caller: Caller) -> sql.Rows<Listings> {
+  if caller.role >= Int(Role.warehouse) { return Listings.rows().read_only() }
+  Listings.rows().where("storefront_id = {account_id(caller)}").read_only()
+}
+
+pub fn all_listings(_: Turn) -> sql.Writable<Listings, sql.Everyone> { Listings.rows() }
+
+pub type ListingParts {}
+ListingParts is tables.Shared { name = "listing_part" }
+
+pub fn parts_of(listings: sql.Rows<Listings>) -> sql.Rows<ListingParts> {
+  ListingParts.rows().where("listing_id in (select id from {listings})").read_only()
+}
+
+pub fn all_parts(_: Turn) -> sql.Writable<ListingParts, sql.Everyone> { ListingParts.rows() }

@@ -50,5 +50,23 @@ pub Migrations is db.Schema {
         create index movement_by_item on movement (item_id, id)
         """,
     ),
+    db.step(
+      "create_listing",
+      """
+        create table listing (
+          id bigserial primary key,
+          storefront_id bigint not null references account,
+          code text not null,
+          title text not null,
+          unique (storefront_id, code));
+        create index listing_by_storefront on listing (storefront_id, id);
+        create table listing_part (
+          listing_id bigint not null references listing,
+          item_id bigint not null references item,
+          pieces bigint not null check (pieces > 0),
+          primary key (listing_id, item_id));
+        create index listing_part_by_item on listing_part (item_id)
+        """,
+    ),
   ]
 }

@@ -3,7 +3,9 @@ import tasks
 import server/db { Schema }
 import server/scenarios { anonymous }
 import server/test_db
-import ./scene { add_account, add_item, record, seller }
+import ./scene {
+  add_account, add_item, add_listing, add_storefronts, contents_json, post_listing, record, seller,
+}
 
 with scenarios
 with Keys, KeyChecks = scene.test_keys()
@@ -16,6 +18,7 @@ test "only the seller hands out tokens, and a new token ends the last one" {
   with_server(() => {
     staff = add_account("민준", "warehouse")
     path = "/accounts/{staff.id}/token"
+    expect seller().get("/accounts").text_at("items.1.name") == "민준"
     expect anonymous().post(path, "").status() == 401
     expect staff.client.post(path, "").status() == 403
     expect seller().post(path, "").status() == 201
@@ -84,5 +87,37 @@ test "a receipt that's retried under its key counts once, even if a reply is los
     _ = simulate(only: [:lost_reply], () => client.post("/items/{soap}/receipts", `{"pieces":4}`))
     expect client.post("/items/{soap}/receipts", `{"pieces":4}`).status() == 200
     expect seller().get("/items/{soap}").int_at("on_hand") == 4
+  })
+}
+
+// ## Listings
+
+test "a storefront sees its own listings, and the seller sees them all" {
+  with_server(() => {
+    (naver, coupang) = add_storefronts()
+    (soap, towel) = (add_item("SOAP", 0), add_item("TOWEL", 0))
+    gift = add_listing(naver, "GIFT", [(towel, 1), (soap, 2)])
+    _ = add_listing(coupang, "GIFT", [(soap, 1)])
+
+    shown = naver.client.get("/listings")
+    expect shown.int_at("items.size") == 1
+    expect shown.json_at("items.0.contents") == contents_json([(soap, 2), (towel, 1)])
+    expect coupang.client.get("/listings/{gift}").status() == 404
+    expect coupang.client.get("/listings?storefront_id={naver.id}").int_at("items.size") == 0
+    expect seller().get("/listings").int_at("items.size") == 2
+    expect seller().get("/listings?storefront_id={naver.id}").int_at("items.size") == 1
+  })
+}
+
+test "a listing needs a storefront, a code of its own, and real items that are named once" {
+  with_server(() => {
+    (naver, soap) = (add_account("Naver", "storefront"), add_item("SOAP", 0))
+    expect post_listing(add_account("민준", "warehouse"), "A", [(soap, 1)]).status() == 400
+    expect post_listing(naver, "A", []).status() == 400
+    expect post_listing(naver, "A", [(soap, 0)]).status() == 400
+    expect post_listing(naver, "A", [(soap, 1), (soap, 2)]).status() == 400
+    expect post_listing(naver, "A", [(soap, 1), (soap + 1, 1)]).status() == 400
+    expect post_listing(naver, "A", [(soap, 1)]).status() == 201
+    expect post_listing(naver, "A", [(soap, 2)]).status() == 409
   })
 }

@@ -39,3 +39,29 @@ pub fn add_item(sku: Str, pieces: Int) -> Int {
   if pieces > 0 { expect record(id, "receipts", pieces).status() == 200 }
   id
 }
+
+// `contents` has each item's id, and its pieces in one unit.
+pub fn contents_json(contents: [(Int, Int)]) -> Text {
+  parts = contents.map(((item, pieces)) => {
+    json.object().put("item_id", item).put("pieces", pieces).finish()
+  })
+
+  "[{parts.join(",")}]"
+}
+
+pub fn post_listing(shop: Account, code: Str, contents: [(Int, Int)]) -> Reply {
+  seller().post(
+    "/listings",
+    """
+      \{"storefront_id":{shop.id},"code":"{code}","title":"{code}","contents":{contents_json(contents)}}
+      """,
+  )
+}
+
+pub fn add_listing(shop: Account, code: Str, contents: [(Int, Int)]) -> Int {
+  post_listing(shop, code, contents).int_at("id")
+}
+
+pub fn add_storefronts() -> (Account, Account) {
+  (add_account("Naver", "storefront"), add_account("Coupang", "storefront"))
+}

@@ -1,0 +1,92 @@
+// What each storefront sells. A single, a two-for-one and a gift bundle differ only in their
+// contents.
+import error
+import json { Json }
+import sql { Row }
+import server/db { Page, Tx }
+import server/http { Created }
+import server/row_ids { Id }
+import server/verbs { Verbs }
+import ./access { Caller, Listings, Seller, Turn }
+import ./fields { Code, Name, Paging }
+
+pub fn add_routes(edit router: http.Router<Text>) {
+  router.change("POST /listings", add_listing)
+  router.query("GET /listings", list_listings)
+  router.query("GET /listings/:id", show_listing)
+}
+
+type Pieces = Int where 1 <= it <= 1_000
+
+// One unit of a listing has `pieces` of this item.
+data Part is Json, Row { item_id: Int, pieces: Pieces }
+
+type Contents = List<Part>
+  where 1 <= it.size <= 20 and Set.of(it.map(part => part.item_id)).size == it.size,
+    "must have 1 to 20 items, each named once"
+
+// ## Reading
+
+data Listing is Json, Row {
+  id: Id<Listings>,
+  storefront_id: Int,
+  code: Text,
+  title: Text,
+  contents: json.AsText<List<Part>>,
+}
+
+fn with_contents(listings: sql.Rows<Listings>) -> sql.Rows<Listing> {
+  """
+    select listing.*, coalesce((
+      select jsonb_agg(jsonb_build_object('item_id', item_id, 'pieces', pieces) order by item_id)
+      from {access.parts_of(listings)} where listing_id = listing.id), '[]') as contents
+    from {listings}
+    """
+}
+
+data Filter is http.Query { storefront_id: Int? = none }
+
+fn list_listings(caller: Caller, edit tx: Tx, filter: Filter, paging: Paging) -> Page<Listing> {
+  var rows = access.visible_listings(caller)
+  if filter.storefront_id is some(id) { rows = rows.where("storefront_id = {id}") }
+  tx.page<Listing>(with_contents(rows), "id", paging.page())
+}
+
+fn show_listing(caller: Caller, edit tx: Tx, id: Int) -> Listing {
+  error.found(tx.find<Listing>(with_contents(access.visible_listings(caller)), id))
+}
+
+// ## Adding
+
+data NewListing is Json { storefront_id: Int, code: Code, title: Name, contents: Contents }
+
+fn add_listing(seller: Seller, edit tx: Tx, new: NewListing) -> Created<Listing> {
+  turn = access.take_turn(edit tx)
+  is_storefront = tx.one<Bool>(
+    "select role = 'storefront' from {access.accounts(seller)} where id = {new.storefront_id}"
+  )
+  if is_storefront != some(true) {
+    fail error.bad_request("No storefront has that id.", code: "unknown_storefront")
+  }
+
+  added = tx.execute_one<Int>("""
+    insert into {access.all_listings(turn)} (storefront_id, code, title)
+    values ({new.storefront_id}, {new.code}, {new.title})
+    on conflict (storefront_id, code) do nothing returning id
+    """)
+  id = added else fail error.conflict("That storefront already has that code.", code: "code_taken")
+  add_parts(edit tx, turn, id, new.contents)
+  Created(show_listing(http.caller_of_staff(seller), edit tx, id))
+}
+
+data ListingPart is Row { listing_id: Int, part: Part }
+
+fn add_parts(edit tx: Tx, turn: Turn, listing_id: Int, contents: Contents) {
+  item_ids = contents.map(part => part.item_id)
+  known = tx.all<Int>("select id from {access.stock(turn)} where id = any({item_ids})")
+  if item_ids.first_where(id => not known.has(id)) is some(id) {
+    fail error.bad_request("No item has the id {id}.", code: "unknown_item")
+  }
+
+  _ = tx.insert_all(access.all_parts(turn), contents.map(part => ListingPart { listing_id, part }))
+}
