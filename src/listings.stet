@@ -9,14 +9,13 @@ import server/row_ids { Id }
 import server/verbs { Verbs }
 import ./access { Caller, Listings, Seller, Turn }
 import ./fields { Code, Name, Paging }
+import ./pieces { Pieces }
 
 pub fn add_routes(edit router: http.Router<Text>) {
   router.change("POST /listings", add_listing)
   router.query("GET /listings", list_listings)
   router.query("GET /listings/:id", show_listing)
 }
-
-type Pieces = Int where 1 <= it <= 1_000
 
 // One unit of a listing has `pieces` of this item.
 data Part is Json, Row { item_id: Int, pieces: Pieces }

@@ -1,0 +1,23 @@
+// Breaks a listing's units down into pieces of items.
+
+pub type ItemId = Int
+pub type Pieces = Int where 1 <= it <= 1_000
+
+// The pieces of each item in one unit of a listing.
+pub type Contents = Map<ItemId, Pieces>
+
+// A count of each item, which is negative if more has been promised than there is.
+pub data Stock { counts: Map<ItemId, Int> }
+
+pub fn Stock.count(self, item: ItemId) -> Int { @counts.get(item) else 0 }
+
+// How many whole units can be made, up to `most`.
+pub fn Stock.units_of(self, contents: Contents, most: Int) -> Int {
+  var units = most
+  for item, pieces in contents { units = min(units, @count(item) / pieces) }
+  max(units, 0)
+}
+
+pub fn Stock.set_aside(edit self, contents: Contents, units: Int) {
+  for item, pieces in contents { @counts[item] = @count(item) - units * pieces }
+}

@@ -1,0 +1,136 @@
+const soap = 1
+const towel = 2
+const box = 3
+
+data Listing { contents: Contents, sales: Size = 0, most: Int = 1_000_000_000 }
+
+fn listing(contents: [(ItemId, pieces.Pieces)], sales: Size = 0) -> Listing {
+  Listing { contents: Map.of_pairs(contents), sales }
+}
+
+fn demands_of(listings: [Listing]) -> List<Demand> {
+  listings.map(each => Demand { contents: each.contents, sales: each.sales, most: each.most })
+}
+
+fn units(stock: [(ItemId, Int)], listings: [Listing]) -> List<Int> {
+  divide(Stock { counts: Map.of_pairs(stock) }, demands_of(listings))
+}
+
+test "listings with no sales get the same number of units" {
+  expect units([(soap, 90)], [listing([(soap, 1)]), listing([(soap, 2)])]) == [30, 30]
+}
+
+test "after one unit each, stock follows sales" {
+  expect units([(soap, 42)], [listing([(soap, 1)], 9), listing([(soap, 1)], 29)]) == [11, 31]
+  expect units([(soap, 10)], [listing([(soap, 1)], 0), listing([(soap, 1)], 900)]) == [1, 9]
+}
+
+test "the last piece goes to the best seller, or in a tie to the earlier listing" {
+  expect units([(soap, 1)], [listing([(soap, 1)], 1), listing([(soap, 1)], 2)]) == [0, 1]
+  expect units([(soap, 1)], [listing([(soap, 1)]), listing([(soap, 1)])]) == [1, 0]
+}
+
+test "singles get what a bundle can't use" {
+  listings = [listing([(soap, 2), (box, 1)], 500), listing([(soap, 1)])]
+  expect units([(soap, 100), (box, 3)], listings) == [3, 94]
+  expect units([(soap, 100), (box, -3)], listings) == [0, 100]
+}
+
+test "what's too little for a large pack is shared, and isn't given to one listing" {
+  listings = [listing([(soap, 1_000)], 5_000), listing([(soap, 1)]), listing([(soap, 1)])]
+  expect units([(soap, 2_900)], listings) == [2, 450, 450]
+}
+
+test "what one listing doesn't want goes to the others" {
+  listings = [Listing { ..listing([(soap, 1)], 99), most: 4 }, listing([(soap, 1)])]
+  expect units([(soap, 50)], listings) == [4, 46]
+}
+
+test "an empty shelf, and the largest numbers" {
+  expect units([], []) == []
+  expect units([], [listing([(soap, 1)])]) == [0]
+
+  best = listing([(soap, 1_000), (towel, 1)], 1_000_000_000_000)
+  expect units([(soap, 1_000_000_000), (towel, 1_000_000_000)], [best, best]) == [500_000, 500_000]
+}
+
+// ## Generated shelves
+// There are only four items, so listings often share them.
+
+type FewItems = Int where 0 <= it <= 3
+type FewPieces = Int where 1 <= it <= 5
+type Count = Int where -5 <= it <= 300
+data Drawn { first: (FewItems, FewPieces), more: List<(FewItems, FewPieces)>, sales: u8, most: u8? }
+
+fn Drawn.listing(self) -> Listing {
+  var contents: Contents = Map()
+  for (item, count) in [@first] + @more.first_items(2) { contents[item] = count }
+  Listing { contents, sales: @sales, most: if @most is some(most) { most } else { 1_000 } }
+}
+
+fn stock_of(counts: [Count; 4]) -> Stock {
+  Stock { counts: Map.of_pairs(List.filled_by(4, item => (item, Int(counts[item])))) }
+}
+
+test "a division fits the stock, and leaves nothing that a listing could use" (
+  counts: [Count; 4],
+  drawn: List<Drawn>,
+) {
+  listings = drawn.map(each => each.listing())
+  given = divide(stock_of(counts), demands_of(listings))
+
+  var left = counts.map(count => max(Int(count), 0))
+  for at, each in listings {
+    for item, count in each.contents { left[item] -= given[at] * count }
+  }
+
+  expect left.all(count => count >= 0)
+  for at, each in listings {
+    expect 0 <= given[at] <= each.most
+    expect given[at] == each.most or each.contents.any((item, count) => left[item] < count)
+  }
+}
+
+test "of two listings with the same contents, the slower never gets more" (
+  counts: [Count; 4],
+  drawn: List<Drawn>,
+  twin: Drawn,
+  more_sales: u8,
+) {
+  slower = twin.listing()
+  faster = Listing { ..copy slower, sales: slower.sales + more_sales + 1 }
+  given = divide(stock_of(counts), demands_of([slower, faster] + drawn.map(each => each.listing())))
+  expect given[0] <= given[1]
+}
+
+// A plain `fill`, which works every item's level out afresh at each step.
+fn plain_fill(counts: [Count; 4], listings: [Listing]) -> List<Share> {
+  var left = counts.map(count => max(Int(count), 0)), shares = listings.map(_ => Share {})
+  var growing = List.filled_by(listings.size, at => at)
+  while not growing.is_empty() {
+    rates = List.filled_by(4, item => {
+      growing.sum(at => (listings[at].sales + 1) * (listings[at].contents.get(item) else 0))
+    })
+
+    used = [0, 1, 2, 3].filter(item => rates[item] > 0)
+    out = used.filter(a => used.all(b => left[a] * rates[b] <= left[b] * rates[a]))
+    (supply, rate) = (left[out[0]], rates[out[0]])
+    for at in growing {
+      limited_by = out.filter(item => listings[at].contents.has(item))
+      if limited_by.is_empty() { continue }
+      shares[at] = Share { units: supply * (listings[at].sales + 1) / rate, limited_by }
+      for item, count in listings[at].contents { left[item] -= shares[at].units * count }
+    }
+
+    growing.retain(at => shares[at].limited_by.is_empty())
+  }
+
+  shares
+}
+
+test "fill agrees with a plain version" (counts: [Count; 4], drawn: List<Drawn>) {
+  listings = drawn.map(each => each.listing())
+  shares = fill(stock_of(counts), demands_of(listings))
+  expect shares.map(share => Share { units: share.units, limited_by: share.limited_by.sorted() })
+    == plain_fill(counts, listings)
+}
