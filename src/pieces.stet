@@ -12,12 +12,19 @@ pub data Stock { counts: Map<ItemId, Int> }
 pub fn Stock.count(self, item: ItemId) -> Int { @counts.get(item) else 0 }
 
 // How many whole units can be made, up to `most`.
-pub fn Stock.units_of(self, contents: Contents, most: Int) -> Int {
+pub fn Stock.units_of(self, contents: Contents, most: Int) -> Size {
+  claim result <= max(most, 0)
+  claim every item, pieces in contents { result == 0 or result * pieces <= @count(item) }
+
   var units = most
   for item, pieces in contents { units = min(units, @count(item) / pieces) }
   max(units, 0)
 }
 
 pub fn Stock.set_aside(edit self, contents: Contents, units: Int) {
+  claim every item: ItemId {
+    @count(item) == (old self).count(item) - units * (contents.get(item) else 0)
+  }
+
   for item, pieces in contents { @counts[item] = @count(item) - units * pieces }
 }
