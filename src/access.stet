@@ -7,6 +7,7 @@ import sql { Row }
 import server/auth
 import server/db { Tx }
 import server/http
+import server/jobs_sql
 import server/row
 import server/row_ids
 import server/tables
@@ -124,3 +125,28 @@ pub fn parts_of(listings: sql.Rows<Listings>) -> sql.Rows<ListingParts> {
 }
 
 pub fn all_parts(_: Turn) -> sql.Writable<ListingParts, sql.Everyone> { ListingParts.rows() }
+
+// ## Dividing the stock
+
+// Has one row, which says when the next division is due.
+pub type Division {}
+Division is tables.Shared { name = "division" }
+
+pub fn division(_: Turn) -> sql.Writable<Division, sql.Everyone> { Division.rows() }
+
+pub fn division_times() -> jobs_sql.Times<Division, tables.Nobody> {
+  jobs_sql.times(Division.whole(), "due_at", key: "id")
+}
+
+// The right to read every storefront's rows, as a division does.
+pub check Survey {}
+
+pub fn Turn.survey(self) -> Survey { Survey {} }
+
+pub fn Survey.items(self) -> sql.Rows<Items> { Items.rows().read_only() }
+pub fn Survey.parts(self) -> sql.Rows<ListingParts> { ListingParts.rows().read_only() }
+
+// Those that want stock, or still hold some.
+pub fn Survey.listings_in_play(self) -> sql.Rows<Listings> {
+  Listings.rows().where("not is_paused or held > 0").read_only()
+}

@@ -68,5 +68,19 @@ pub Migrations is db.Schema {
         create index listing_part_by_item on listing_part (item_id)
         """,
     ),
+    db.step(
+      "add_offers",
+      """
+        alter table listing
+          add column is_paused boolean not null default false,
+          add column offered bigint not null default 0,
+          add column held bigint not null default 0,
+          add column revision bigint not null default 0,
+          add constraint offer_is_held check (0 <= offered and offered <= held);
+        create table division (id bigint primary key check (id = 1), due_at timestamptz);
+        create index division_by_time on division (due_at, id) where due_at is not null;
+        insert into division (id) values (1)
+        """,
+    ),
   ]
 }

@@ -7,6 +7,7 @@ import server/http { Created }
 import server/row_ids { Id }
 import server/verbs { Verbs }
 import ./access { Items, Seller, Warehouse }
+import ./division
 import ./fields { Code, Name, Paging }
 
 pub fn add_routes(edit router: http.Router<Text>) {
@@ -21,23 +22,37 @@ pub fn add_routes(edit router: http.Router<Text>) {
 const max_on_hand = 1_000_000_000
 
 data NewItem is Json { sku: Code, name: Name }
-data Item is Json, Row { id: Id<Items>, sku: Text, name: Text, on_hand: Int }
+
+// `held` is set aside for listings, and `free` is the rest. That's negative while the storefronts
+// may be displaying more than there is.
+data Item is Json, Row { id: Id<Items>, sku: Text, name: Text, on_hand: Int, held: Int, free: Int }
+
+fn counted_items(staff: Warehouse) -> sql.Rows<Item> {
+  listings = access.visible_listings(staff.caller)
+  """
+    select item.*, total.held, on_hand - total.held as free
+    from {access.items(staff)}, lateral (
+      select coalesce(sum(listing.held * pieces), 0)::bigint as held
+      from {access.parts_of(listings)} join {listings} on listing.id = listing_id
+      where item_id = item.id) total
+    """
+}
 
 fn add_item(_: Seller, edit tx: Tx, new: NewItem) -> Created<Item> {
   turn = access.take_turn(edit tx)
   added = tx.execute_one<Item>("""
     insert into {access.stock(turn)} (sku, name) values ({new.sku}, {new.name})
-    on conflict (sku) do nothing returning *
+    on conflict (sku) do nothing returning *, 0 as held, 0 as free
     """)
   Created(added else fail error.conflict("Another item has that SKU.", code: "sku_taken"))
 }
 
 fn list_items(staff: Warehouse, paging: Paging) -> Page<Item> {
-  db.page<Item>(access.items(staff), "id", paging.page())
+  db.page<Item>(counted_items(staff), "id", paging.page())
 }
 
 fn show_item(staff: Warehouse, edit tx: Tx, id: Int) -> Item {
-  error.found(tx.find<Item>(access.items(staff), id))
+  error.found(tx.find<Item>(counted_items(staff), id))
 }
 
 type Kind = receipt | breakage
@@ -78,6 +93,12 @@ fn record(staff: Warehouse, edit tx: Tx, id: Int, kind: Kind, new: NewMovement) 
     insert into {access.movements(staff)} (item_id, kind, pieces, note, recorded_by)
     values ({id}, {kind}, {new.pieces}, {new.note}, {access.account_id(staff.caller)})
     """)
+
+  match kind {
+    :receipt => division.request(edit tx, turn)
+    :breakage => division.after_loss(edit tx, turn, [id])
+  }
+
   show_item(staff, edit tx, id)
 }
 

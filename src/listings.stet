@@ -8,7 +8,9 @@ import server/http { Created }
 import server/row_ids { Id }
 import server/verbs { Verbs }
 import ./access { Caller, Listings, Seller, Turn }
+import ./division
 import ./fields { Code, Name, Paging }
+import ./offers { Offer }
 import ./pieces { Pieces }
 
 pub fn add_routes(edit router: http.Router<Text>) {
@@ -32,6 +34,7 @@ data Listing is Json, Row {
   code: Text,
   title: Text,
   contents: json.AsText<List<Part>>,
+  offer: Offer,
 }
 
 fn with_contents(listings: sql.Rows<Listings>) -> sql.Rows<Listing> {
@@ -75,6 +78,7 @@ fn add_listing(seller: Seller, edit tx: Tx, new: NewListing) -> Created<Listing>
     """)
   id = added else fail error.conflict("That storefront already has that code.", code: "code_taken")
   add_parts(edit tx, turn, id, new.contents)
+  division.request(edit tx, turn)
   Created(show_listing(http.caller_of_staff(seller), edit tx, id))
 }
 

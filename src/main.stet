@@ -11,6 +11,7 @@ import server/http
 import ./access { Role }
 import ./accounts
 import ./database
+import ./division
 import ./items
 import ./listings
 
@@ -18,6 +19,7 @@ fn add_routes(edit router: http.Router<Text>) {
   accounts.add_routes(edit router)
   items.add_routes(edit router)
   listings.add_routes(edit router)
+  router.background(division.run_when_requested)
   router.health("/healthz", () => true)
 }
 

@@ -1,10 +1,11 @@
 // Scenes, which run the whole server. scene.tests has their helpers.
 import tasks
 import server/db { Schema }
-import server/scenarios { anonymous }
+import server/scenarios { anonymous, kill, start }
 import server/test_db
 import ./scene {
-  add_account, add_item, add_listing, add_storefronts, contents_json, post_listing, record, seller,
+  add_account, add_item, add_listing, add_storefronts, contents_json, item_count, offered,
+  wait_for_division, post_listing, record, seller,
 }
 
 with scenarios
@@ -119,5 +120,51 @@ test "a listing needs a storefront, a code of its own, and real items that are n
     expect post_listing(naver, "A", [(soap, 1), (soap + 1, 1)]).status() == 400
     expect post_listing(naver, "A", [(soap, 1)]).status() == 201
     expect post_listing(naver, "A", [(soap, 2)]).status() == 409
+  })
+}
+
+// ## Dividing the stock
+
+test "singles, two-for-ones and bundles share a receipt" {
+  with_server(() => {
+    (naver, coupang) = add_storefronts()
+    (soap, box) = (add_item("SOAP", 0), add_item("BOX", 5))
+    listings = [
+      add_listing(naver, "SINGLE", [(soap, 1)]),
+      add_listing(coupang, "1+1", [(soap, 2)]),
+      add_listing(coupang, "GIFT", [(soap, 3), (box, 1)]),
+    ]
+    wait_for_division()
+    expect offered(listings) == [0, 0, 0]
+
+    _ = record(soap, "receipts", 105)
+    wait_for_division()
+    expect offered(listings) == [30, 30, 5]
+    expect item_count(soap, "held") == 105 and item_count(soap, "free") == 0
+  })
+}
+
+test "breakage cuts the offers at once, and the shortage shows until they're confirmed" {
+  with_server(() => {
+    (naver, coupang) = add_storefronts()
+    soap = add_item("SOAP", 0)
+    listings = [add_listing(naver, "SINGLE", [(soap, 1)]), add_listing(coupang, "1+1", [(soap, 2)])]
+    _ = record(soap, "receipts", 30)
+    wait_for_division()
+
+    expect record(soap, "breakage", 12).int_at("free") == -12
+    expect offered(listings) == [6, 6]
+  })
+}
+
+test "a division that was asked for outlasts a kill" {
+  with_server(() => {
+    soap = add_item("SOAP", 0)
+    single = add_listing(add_account("Naver", "storefront"), "SINGLE", [(soap, 1)])
+    _ = record(soap, "receipts", 7)
+    kill()
+    start([])
+    wait_for_division()
+    expect offered([single]) == [7]
   })
 }

@@ -1,4 +1,6 @@
 // The rules for what a listing may advertise, and for how much stock is held for it.
+import json { Json }
+import sql { Row }
 import ./pieces { Contents, ItemId, Stock }
 import ./shares { Demand }
 
@@ -8,6 +10,7 @@ import ./shares { Demand }
 //   lowered offer until the storefront confirms.
 // - `revision` counts the times that the offer was raised.
 pub data Offer { offered: Size = 0, held: Size = 0, revision: Size = 0 } where offered <= held
+pub Offer is Json, Row
 
 // An offer isn't raised while a lower number awaits confirmation. That keeps its revision still, so
 // a slow storefront's confirmation isn't stale every time.

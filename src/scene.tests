@@ -2,7 +2,7 @@
 // clock.
 import json
 import keys { FakeKeys }
-import server/scenarios { Reply, TestClient, as_user }
+import server/scenarios { Reply, TestClient, as_user, wait }
 
 const admin_token: Str = "the admin's token for tests"
 
@@ -65,3 +65,13 @@ pub fn add_listing(shop: Account, code: Str, contents: [(Int, Int)]) -> Int {
 pub fn add_storefronts() -> (Account, Account) {
   (add_account("Naver", "storefront"), add_account("Coupang", "storefront"))
 }
+
+// Gives the server time to make a division that a change has asked for.
+pub fn wait_for_division() { wait(2s) }
+
+// What each listing is offered now.
+pub fn offered(listings: [Int]) -> List<Int> {
+  listings.map(id => seller().get("/listings/{id}").int_at("offer.offered"))
+}
+
+pub fn item_count(item: Int, name: Str) -> Int { seller().get("/items/{item}").int_at(name) }

@@ -1,0 +1,101 @@
+// Divides the stock again after a change, and saves the new offers.
+//
+// A division reads the whole shelf, so most changes only ask for one, and a job then makes it for
+// all of them together. Until then the old offers still fit. A change that leaves too little stock
+// for them doesn't wait for the job.
+import sql { Row }
+import server/db { Tx }
+import ./access { Survey, Turn }
+import ./offers { Listing, Offer }
+import ./pieces { ItemId, Pieces, Stock }
+
+pub fn run_when_requested() { access.division_times().when_due(divide_as_requested) }
+
+fn divide_as_requested(_: Text, edit tx: Tx, _key: Str) {
+  turn = access.take_turn(edit tx)
+  divide(edit tx, turn)
+  tx.execute("update {access.division(turn)} set due_at = null")
+}
+
+// The job locks this row before it takes its turn. The condition keeps a request from waiting for
+// that lock, which would be a deadlock.
+pub fn request(edit tx: Tx, turn: Turn) {
+  tx.execute("update {access.division(turn)} set due_at = now() where due_at is null")
+}
+
+// Call this after a change that leaves less of these items available.
+pub fn after_loss(edit tx: Tx, turn: Turn, item_ids: [ItemId]) {
+  short = tx.one<ItemId>("""
+    select id from {access.stock(turn)}
+    where id = any({item_ids}) and on_hand < (
+      select sum(listing.offered * listing_part.pieces)
+      from {access.all_parts(turn)} join {access.all_listings(turn)}
+        on listing.id = listing_part.listing_id
+      where listing_part.item_id = item.id)
+    limit 1
+    """)
+  if short is none { request(edit tx, turn) } else { divide(edit tx, turn) }
+}
+
+fn divide(edit tx: Tx, turn: Turn) {
+  Shelf { listings, available } = load(edit tx, turn.survey())
+  var changed = List<Listing>()
+  for at, listing in offers.revise(listings, available) {
+    if listing.offer != listings[at].offer { changed.push(listing) }
+  }
+
+  save_offers(edit tx, turn, changed)
+}
+
+// `listings` is in order of id.
+pub data Shelf { listings: List<Listing>, available: Stock }
+
+data ListingRow is Row {
+  id: Int,
+  is_paused: Bool,
+  offer: Offer,
+  item_ids: List<ItemId>,
+  pieces: List<Pieces>,
+}
+
+data Available is Row { id: ItemId, pieces: Int }
+
+pub fn load(edit tx: Tx, survey: Survey) -> Shelf {
+  rows = tx.all<ListingRow>("""
+    select listing.id, is_paused, offered, held, revision,
+      array_agg(item_id order by item_id) as item_ids, array_agg(pieces order by item_id) as pieces
+    from {survey.listings_in_play()} join {survey.parts()} on listing_id = listing.id
+    group by listing.id, is_paused, offered, held, revision
+    order by listing.id
+    """)
+  available = tx.all<Available>("select id, on_hand as pieces from {survey.items()}")
+
+  listings = rows.map(row => Listing {
+    id: row.id,
+    contents: Map.of_pairs(
+      List.filled_by(row.pieces.size, at => (row.item_ids[at], row.pieces[at]))
+    ),
+    sales: 0,
+    is_paused: row.is_paused,
+    offer: row.offer,
+  })
+
+  Shelf { listings, available: Stock { counts: Map.of(available, item => (item.id, item.pieces)) } }
+}
+
+// width_bucket finds a row's place in `ids` by binary search, so `changed` has to be in order of
+// id.
+fn save_offers(edit tx: Tx, turn: Turn, changed: [Listing]) {
+  if changed.is_empty() { return }
+
+  ids = changed.map(listing => listing.id)
+  offered = changed.map(listing => listing.offer.offered)
+  held = changed.map(listing => listing.offer.held)
+  revisions = changed.map(listing => listing.offer.revision)
+  tx.execute("""
+    update {access.all_listings(turn)} set (offered, held, revision) = (
+      select ({offered}::bigint[])[place], ({held}::bigint[])[place], ({revisions}::bigint[])[place]
+      from (select width_bucket(listing.id, {ids}::bigint[]) as place) found)
+    where id = any({ids})
+    """)
+}
