@@ -1,6 +1,7 @@
 // Who is calling, and which rows they may reach. A statement takes each table from one of these
 // functions, so a handler can't forget the rule.
 
+import error
 import json { Json }
 import keys
 import sql { Row }
@@ -25,6 +26,18 @@ pub type Seller = http.Staff<Text>
 
 // Warehouse staff, or the seller.
 pub type Warehouse = verbs.HasRole<Text, 1>
+
+// A storefront's own account. The seller can't act as one, since only a storefront knows what it
+// has sold and what it's displaying.
+pub check Storefront { pub readonly caller: Caller }
+
+pub Storefront is verbs.Caller<Text> {
+  checks = ["storefront"]
+  fn admit(take by: Caller, _given: (), edit _tx: verbs.NoDatabase) -> Storefront {
+    if by.role != Int(Role.storefront) { fail error.forbidden() }
+    Storefront { caller: by }
+  }
+}
 
 // The first migration adds this account, which is the seller's.
 const admin_id: Str = "1"
@@ -113,6 +126,10 @@ pub Listings is row_ids.Table {
 pub fn visible_listings(caller: Caller) -> sql.Rows<Listings> {
   if caller.role >= Int(Role.warehouse) { return Listings.rows().read_only() }
   Listings.rows().where("storefront_id = {account_id(caller)}").read_only()
+}
+
+pub fn own_listings(storefront: Storefront, _: Turn) -> sql.Writable<Listings, sql.Everyone> {
+  Listings.rows().where("storefront_id = {account_id(storefront.caller)}")
 }
 
 pub fn all_listings(_: Turn) -> sql.Writable<Listings, sql.Everyone> { Listings.rows() }

@@ -82,5 +82,13 @@ pub Migrations is db.Schema {
         insert into division (id) values (1)
         """,
     ),
+    db.step(
+      "add_confirmations",
+      """
+        alter table listing
+          add column last_displayed bigint,
+          add column confirmed_at timestamptz
+        """,
+    ),
   ]
 }

@@ -7,7 +7,7 @@ import server/db { Page, Tx }
 import server/http { Created }
 import server/row_ids { Id }
 import server/verbs { Verbs }
-import ./access { Caller, Listings, Seller, Turn }
+import ./access { Caller, Listings, Seller, Storefront, Turn }
 import ./division
 import ./fields { Code, Name, Paging }
 import ./offers { Offer }
@@ -17,6 +17,7 @@ pub fn add_routes(edit router: http.Router<Text>) {
   router.change("POST /listings", add_listing)
   router.query("GET /listings", list_listings)
   router.query("GET /listings/:id", show_listing)
+  router.change("POST /listings/:id/confirmations", confirm)
 }
 
 // One unit of a listing has `pieces` of this item.
@@ -35,6 +36,8 @@ data Listing is Json, Row {
   title: Text,
   contents: json.AsText<List<Part>>,
   offer: Offer,
+  last_displayed: Int?,
+  confirmed_at: Moment?,
 }
 
 fn with_contents(listings: sql.Rows<Listings>) -> sql.Rows<Listing> {
@@ -46,11 +49,12 @@ fn with_contents(listings: sql.Rows<Listings>) -> sql.Rows<Listing> {
     """
 }
 
-data Filter is http.Query { storefront_id: Int? = none }
+data Filter is http.Query { storefront_id: Int? = none, awaits_confirmation: Bool? = none }
 
 fn list_listings(caller: Caller, edit tx: Tx, filter: Filter, paging: Paging) -> Page<Listing> {
   var rows = access.visible_listings(caller)
   if filter.storefront_id is some(id) { rows = rows.where("storefront_id = {id}") }
+  if filter.awaits_confirmation is some(awaits) { rows = rows.where("(held > offered) = {awaits}") }
   tx.page<Listing>(with_contents(rows), "id", paging.page())
 }
 
@@ -92,4 +96,34 @@ fn add_parts(edit tx: Tx, turn: Turn, listing_id: Int, contents: Contents) {
   }
 
   _ = tx.insert_all(access.all_parts(turn), contents.map(part => ListingPart { listing_id, part }))
+}
+
+// ## Confirming
+
+data Confirmation is Json { revision: Int, displayed: Size }
+
+fn confirm(storefront: Storefront, edit tx: Tx, id: Int, sent: Confirmation) -> Listing {
+  turn = access.take_turn(edit tx)
+  listings = access.own_listings(storefront, turn)
+  before = error.found(tx.one<Offer>("select * from {listings} where id = {id}"))
+  after = before.confirmed(sent.revision, sent.displayed) catch refusal {
+    fail match refusal {
+      :wrong_revision => error.conflict(
+        "The offer is at revision {before.revision}. Apply that first.",
+        code: "wrong_revision",
+      )
+      :more_than_held => error.conflict(
+        "That's more than is held. Display {before.offered}.",
+        code: "more_than_held",
+      )
+    }
+  }
+
+  tx.must_change("""
+    update {listings}
+    set held = {after.held}, last_displayed = {sent.displayed}, confirmed_at = now()
+    where id = {id}
+    """)
+  if after.held < before.held { division.request(edit tx, turn) }
+  show_listing(storefront.caller, edit tx, id)
 }

@@ -4,8 +4,8 @@ import server/db { Schema }
 import server/scenarios { anonymous, kill, start }
 import server/test_db
 import ./scene {
-  add_account, add_item, add_listing, add_storefronts, contents_json, item_count, offered,
-  wait_for_division, post_listing, record, seller,
+  add_account, add_item, add_listing, add_storefronts, confirm, confirm_at, contents_json,
+  open_listing, item_count, offered, wait_for_division, post_listing, record, seller,
 }
 
 with scenarios
@@ -166,5 +166,48 @@ test "a division that was asked for outlasts a kill" {
     start([])
     wait_for_division()
     expect offered([single]) == [7]
+  })
+}
+
+// ## Confirmations
+
+test "stock moves to another listing only as far as its storefront has confirmed" {
+  with_server(() => {
+    (naver, coupang) = add_storefronts()
+    soap = add_item("SOAP", 20)
+    first = open_listing(naver, "SINGLE", [(soap, 1)])
+    second = open_listing(coupang, "SINGLE", [(soap, 1)])
+    expect offered([first, second]) == [10, 0]
+    expect seller().get("/listings?awaits_confirmation=true").int_at("items.size") == 1
+
+    for (displayed, moved) in [(20, 0), (16, 4), (10, 10), (3, 10)] {
+      expect confirm(naver, first, displayed).int_at("last_displayed") == displayed
+      wait_for_division()
+      expect offered([first, second]) == [10, moved]
+    }
+
+    expect seller().get("/listings?awaits_confirmation=true").int_at("items.size") == 0
+  })
+}
+
+test "a confirmation frees nothing if it's late, too high, or someone else's" {
+  with_server(() => {
+    (naver, coupang) = add_storefronts()
+    soap = add_item("SOAP", 4)
+    first = open_listing(naver, "SINGLE", [(soap, 1)])
+    _ = record(soap, "receipts", 16)
+    wait_for_division()
+    second = open_listing(coupang, "SINGLE", [(soap, 1)])
+
+    // Naver displayed 4 at revision 1, but may have displayed revision 2's 20 since.
+    expect confirm_at(naver, first, 1, 4).contains("wrong_revision")
+    expect confirm_at(naver, first, 3, 4).contains("wrong_revision")
+    expect confirm_at(naver, first, 2, 21).contains("more_than_held")
+    expect confirm_at(naver, first, 2, -1).status() == 400
+    expect confirm_at(coupang, first, 2, 10).status() == 404
+    expect confirm_at(scene.Account { id: 1, client: seller() }, first, 2, 10).status() == 403
+
+    wait_for_division()
+    expect offered([first, second]) == [10, 0] and item_count(soap, "held") == 20
   })
 }

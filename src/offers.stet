@@ -21,6 +21,22 @@ fn Offer.changed_to(self, offered: Size) -> Offer {
   Offer { offered, held: @held + (offered - @offered), revision: @revision + 1 }
 }
 
+pub type Refusal = wrong_revision | more_than_held
+
+// The storefront has applied `revision`, and is displaying `displayed`. An earlier revision frees
+// nothing, since the storefront may have gone on to display a raise that came after it.
+pub fn Offer.confirmed(self, revision: Int, displayed: Size) -> Offer {
+  claim succeeds == (revision == @revision and displayed <= @held)
+  claim if succeeds { result == Offer { ..self, held: max(displayed, @offered) } }
+
+  // Whatever is still on sale keeps its stock, and a confirmation can't be used to get more.
+  claim if succeeds { displayed <= result.held <= @held }
+
+  if revision != @revision { fail Refusal.wrong_revision }
+  if displayed > @held { fail Refusal.more_than_held }
+  Offer { ..self, held: max(displayed, @offered) }
+}
+
 pub data Listing { id: Int, contents: Contents, sales: Size, is_paused: Bool, offer: Offer }
 
 spec fn pieces_in(listing: Listing, item: ItemId) -> Int { listing.contents.get(item) else 0 }

@@ -75,3 +75,21 @@ pub fn offered(listings: [Int]) -> List<Int> {
 }
 
 pub fn item_count(item: Int, name: Str) -> Int { seller().get("/items/{item}").int_at(name) }
+
+pub fn confirm_at(shop: Account, listing: Int, revision: Int, displayed: Int) -> Reply {
+  body = json.object().put("revision", revision).put("displayed", displayed).finish()
+  shop.client.post("/listings/{listing}/confirmations", body)
+}
+
+// Confirms `displayed` for the listing's current revision.
+pub fn confirm(shop: Account, listing: Int, displayed: Int) -> Reply {
+  revision = shop.client.get("/listings/{listing}").int_at("offer.revision")
+  confirm_at(shop, listing, revision, displayed)
+}
+
+// Adds a listing, and waits for its first offer.
+pub fn open_listing(shop: Account, code: Str, contents: [(Int, Int)]) -> Int {
+  id = add_listing(shop, code, contents)
+  wait_for_division()
+  id
+}
