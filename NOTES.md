@@ -8,8 +8,8 @@ SPEC.md is a short brief, so these were decided here. The owner may want them ot
 - **What is "recent"?** The last 14 days, counted from when each order was reported.
 - **What if a storefront never confirms a lower number?** Its listing keeps the stock, with no time
   limit. The seller can take over its account with a new token, and confirm for it.
-- **When may a bundle's contents change?** Only while it's paused and its storefront has confirmed
-  zero. Otherwise an order could be for either version.
+- **When may a bundle's contents change?** Only while no stock is held for it, as when it's paused
+  and its storefront has confirmed zero. Otherwise an order could be for either version.
 - **When do ordered pieces leave the shelf?** The brief has no such step, so the warehouse marks an
   order as shipped. After that it can't be canceled, and a return is a receipt.
 

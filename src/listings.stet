@@ -17,6 +17,8 @@ pub fn add_routes(edit router: http.Router<Text>) {
   router.change("POST /listings", add_listing)
   router.query("GET /listings", list_listings)
   router.query("GET /listings/:id", show_listing)
+  router.change("PATCH /listings/:id", change_listing)
+  router.change("PUT /listings/:id/contents", replace_contents)
   router.change("POST /listings/:id/confirmations", confirm)
 }
 
@@ -35,6 +37,7 @@ data Listing is Json, Row {
   code: Text,
   title: Text,
   contents: json.AsText<List<Part>>,
+  is_paused: Bool,
   offer: Offer,
   last_displayed: Int?,
   confirmed_at: Moment?,
@@ -96,6 +99,44 @@ fn add_parts(edit tx: Tx, turn: Turn, listing_id: Int, contents: Contents) {
   }
 
   _ = tx.insert_all(access.all_parts(turn), contents.map(part => ListingPart { listing_id, part }))
+}
+
+// ## Changing
+
+data Settings is Json, Row { title: Name, is_paused: Bool }
+
+fn change_listing(seller: Seller, edit tx: Tx, id: Int, patch: http.Patch<Settings>) -> Listing {
+  turn = access.take_turn(edit tx)
+  listings = access.all_listings(turn)
+  before = error.found(tx.one<Settings>("select * from {listings} where id = {id}"))
+  after = patch.applied_to(before)
+  tx.must_change("""
+    update {listings}
+    set title = {after.title}, is_paused = {after.is_paused},
+      offered = case when {after.is_paused} then 0 else offered end
+    where id = {id}
+    """)
+  if after.is_paused != before.is_paused { division.request(edit tx, turn) }
+  show_listing(http.caller_of_staff(seller), edit tx, id)
+}
+
+data NewContents is Json { contents: Contents }
+
+// While any units may be on sale, the pieces that are held for them have to stay the same.
+fn replace_contents(seller: Seller, edit tx: Tx, id: Int, new: NewContents) -> Listing {
+  turn = access.take_turn(edit tx)
+  held = error.found(tx.one<Int>("select held from {access.all_listings(turn)} where id = {id}"))
+  if held > 0 {
+    fail error.conflict(
+      "Pause the listing, and wait for its storefront to confirm 0.",
+      code: "still_on_sale",
+    )
+  }
+
+  tx.execute("delete from {access.all_parts(turn)} where listing_id = {id}")
+  add_parts(edit tx, turn, id, new.contents)
+  division.request(edit tx, turn)
+  show_listing(http.caller_of_staff(seller), edit tx, id)
 }
 
 // ## Confirming

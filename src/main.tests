@@ -5,7 +5,8 @@ import server/scenarios { anonymous, kill, start }
 import server/test_db
 import ./scene {
   add_account, add_item, add_listing, add_storefronts, confirm, confirm_at, contents_json,
-  open_listing, item_count, offered, wait_for_division, post_listing, record, seller,
+  put_contents, set_paused, open_listing, item_count, offered, wait_for_division, post_listing,
+  record, seller,
 }
 
 with scenarios
@@ -209,5 +210,48 @@ test "a confirmation frees nothing if it's late, too high, or someone else's" {
 
     wait_for_division()
     expect offered([first, second]) == [10, 0] and item_count(soap, "held") == 20
+  })
+}
+
+// ## Changing a listing
+
+test "a paused listing is offered nothing at once, and gives up its stock when it confirms" {
+  with_server(() => {
+    (naver, coupang) = add_storefronts()
+    soap = add_item("SOAP", 20)
+    first = open_listing(naver, "SINGLE", [(soap, 1)])
+    second = open_listing(coupang, "SINGLE", [(soap, 1)])
+    expect seller().patch("/listings/{first}", `{"title":"비누"}`).int_at("offer.offered") == 10
+
+    paused = set_paused(first, true)
+    expect paused.int_at("offer.offered") == 0 and paused.text_at("title") == "비누"
+    wait_for_division()
+    expect offered([first, second]) == [0, 0]
+
+    _ = confirm(naver, first, 0)
+    wait_for_division()
+    expect offered([first, second]) == [0, 20]
+
+    _ = set_paused(first, false)
+    wait_for_division()
+    expect offered([first, second]) == [0, 10]
+  })
+}
+
+test "a bundle's contents change only when none of it can be on sale" {
+  with_server(() => {
+    naver = add_account("Naver", "storefront")
+    (soap, towel) = (add_item("SOAP", 20), add_item("TOWEL", 3))
+    gift = open_listing(naver, "GIFT", [(soap, 2)])
+    _ = set_paused(gift, true)
+    expect put_contents(gift, [(soap, 1), (towel, 1)]).contains("still_on_sale")
+
+    _ = confirm(naver, gift, 0)
+    expect put_contents(gift, [(towel + 1, 1)]).status() == 400
+    expect put_contents(gift, [(soap, 1), (towel, 1)]).int_at("contents.size") == 2
+
+    _ = set_paused(gift, false)
+    wait_for_division()
+    expect offered([gift]) == [3] and item_count(soap, "free") == 17
   })
 }

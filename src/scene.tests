@@ -93,3 +93,11 @@ pub fn open_listing(shop: Account, code: Str, contents: [(Int, Int)]) -> Int {
   wait_for_division()
   id
 }
+
+pub fn set_paused(listing: Int, is_paused: Bool) -> Reply {
+  seller().patch("/listings/{listing}", json.object().put("is_paused", is_paused).finish())
+}
+
+pub fn put_contents(listing: Int, contents: [(Int, Int)]) -> Reply {
+  seller().put("/listings/{listing}/contents", "\{\"contents\":{contents_json(contents)}}")
+}
