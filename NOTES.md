@@ -3,8 +3,8 @@
 ## Open questions
 SPEC.md is a short brief, so these were decided here. The owner may want them otherwise.
 
-- **What if a storefront reports an order that the stock doesn't cover?** The sale has already
-  happened, so it's recorded, with the uncovered units marked `oversold`. It isn't refused.
+- **What if a storefront reports more units than were held for its listing?** The sale has already
+  happened, so it's recorded, with the extra units marked `oversold`. It isn't refused.
 - **What is "recent"?** The last 14 days, counted from when each order was reported.
 - **What if a storefront never confirms a lower number?** Its listing keeps the stock, with no time
   limit. The seller can take over its account with a new token, and confirm for it.

@@ -64,6 +64,9 @@ pub fn account_id(caller: Caller) -> Int {
   caller.id.to_int() else panic("sign_in only returns the ids of accounts")
 }
 
+// A storefront sees only its own listings and orders.
+fn sees_every_storefront(caller: Caller) -> Bool { caller.role >= Int(Role.warehouse) }
+
 // ## Taking turns
 
 type Shelf {}
@@ -122,9 +125,8 @@ pub Listings is row_ids.Table {
   fn column() -> row_ids.Column { Listings.whole().ids_in("id") }
 }
 
-// A storefront sees its own, and the seller and the warehouse see them all.
 pub fn visible_listings(caller: Caller) -> sql.Rows<Listings> {
-  if caller.role >= Int(Role.warehouse) { return Listings.rows().read_only() }
+  if sees_every_storefront(caller) { return Listings.rows().read_only() }
   Listings.rows().where("storefront_id = {account_id(caller)}").read_only()
 }
 
@@ -142,6 +144,36 @@ pub fn parts_of(listings: sql.Rows<Listings>) -> sql.Rows<ListingParts> {
 }
 
 pub fn all_parts(_: Turn) -> sql.Writable<ListingParts, sql.Everyone> { ListingParts.rows() }
+
+// ## Orders
+
+pub type Orders {}
+
+Orders is tables.Shared {
+  name = "orders"
+  fixed = ["storefront_id", "reference", "listing_id", "quantity"]
+}
+
+pub Orders is row_ids.Table {
+  Key = Int
+  fn column() -> row_ids.Column { Orders.whole().ids_in("id") }
+}
+
+pub fn visible_orders(caller: Caller) -> sql.Rows<Orders> {
+  if sees_every_storefront(caller) { return Orders.rows().read_only() }
+  Orders.rows().where("storefront_id = {account_id(caller)}").read_only()
+}
+
+pub fn all_orders(_: Turn) -> sql.Writable<Orders, sql.Everyone> { Orders.rows() }
+
+pub type OrderParts {}
+OrderParts is tables.Shared { name = "order_part" }
+
+pub fn order_parts_of(orders: sql.Rows<Orders>) -> sql.Rows<OrderParts> {
+  OrderParts.rows().where("order_id in (select id from {orders})").read_only()
+}
+
+pub fn all_order_parts(_: Turn) -> sql.Writable<OrderParts, sql.Everyone> { OrderParts.rows() }
 
 // ## Dividing the stock
 

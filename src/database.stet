@@ -90,5 +90,30 @@ pub Migrations is db.Schema {
           add column confirmed_at timestamptz
         """,
     ),
+    db.step(
+      "create_orders",
+      """
+        alter table item add column ordered bigint not null default 0 check (ordered >= 0);
+        create table orders (
+          id bigserial primary key,
+          storefront_id bigint not null references account,
+          reference text not null,
+          listing_id bigint not null references listing,
+          quantity bigint not null check (quantity > 0),
+          oversold bigint not null check (oversold between 0 and quantity),
+          status text not null default 'open' check (status in ('open', 'shipped', 'canceled')),
+          reported_at timestamptz not null default now(),
+          constraint reported_once unique (reference, storefront_id));
+        create index orders_by_storefront on orders (storefront_id, id);
+        create index orders_by_status on orders (status, id);
+        create index sales_by_time on orders (reported_at) include (listing_id, quantity)
+          where status <> 'canceled';
+        create table order_part (
+          order_id bigint not null references orders,
+          item_id bigint not null references item,
+          pieces bigint not null check (pieces > 0),
+          primary key (order_id, item_id))
+        """,
+    ),
   ]
 }

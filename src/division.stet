@@ -27,7 +27,7 @@ pub fn request(edit tx: Tx, turn: Turn) {
 pub fn after_loss(edit tx: Tx, turn: Turn, item_ids: [ItemId]) {
   short = tx.one<ItemId>("""
     select id from {access.stock(turn)}
-    where id = any({item_ids}) and on_hand < (
+    where id = any({item_ids}) and greatest(on_hand - ordered, 0) < (
       select sum(listing.offered * listing_part.pieces)
       from {access.all_parts(turn)} join {access.all_listings(turn)}
         on listing.id = listing_part.listing_id
@@ -68,7 +68,7 @@ pub fn load(edit tx: Tx, survey: Survey) -> Shelf {
     group by listing.id, is_paused, offered, held, revision
     order by listing.id
     """)
-  available = tx.all<Available>("select id, on_hand as pieces from {survey.items()}")
+  available = tx.all<Available>("select id, on_hand - ordered as pieces from {survey.items()}")
 
   listings = rows.map(row => Listing {
     id: row.id,

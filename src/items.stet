@@ -23,14 +23,22 @@ const max_on_hand = 1_000_000_000
 
 data NewItem is Json { sku: Code, name: Name }
 
-// `held` is set aside for listings, and `free` is the rest. That's negative while the storefronts
-// may be displaying more than there is.
-data Item is Json, Row { id: Id<Items>, sku: Text, name: Text, on_hand: Int, held: Int, free: Int }
+// Of the pieces on hand, `ordered` are for open orders, `held` are set aside for listings, and the
+// rest are `free`. That's negative while more is ordered or on display than there is.
+data Item is Json, Row {
+  id: Id<Items>,
+  sku: Text,
+  name: Text,
+  on_hand: Int,
+  ordered: Int,
+  held: Int,
+  free: Int,
+}
 
 fn counted_items(staff: Warehouse) -> sql.Rows<Item> {
   listings = access.visible_listings(staff.caller)
   """
-    select item.*, total.held, on_hand - total.held as free
+    select item.*, total.held, on_hand - ordered - total.held as free
     from {access.items(staff)}, lateral (
       select coalesce(sum(listing.held * pieces), 0)::bigint as held
       from {access.parts_of(listings)} join {listings} on listing.id = listing_id

@@ -14,11 +14,13 @@ import ./database
 import ./division
 import ./items
 import ./listings
+import ./orders
 
 fn add_routes(edit router: http.Router<Text>) {
   accounts.add_routes(edit router)
   items.add_routes(edit router)
   listings.add_routes(edit router)
+  orders.add_routes(edit router)
   router.background(division.run_when_requested)
   router.health("/healthz", () => true)
 }

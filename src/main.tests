@@ -4,7 +4,7 @@ import server/db { Schema }
 import server/scenarios { anonymous, kill, start }
 import server/test_db
 import ./scene {
-  add_account, add_item, add_listing, add_storefronts, confirm, confirm_at, contents_json,
+  add_account, add_item, add_listing, add_storefronts, confirm, confirm_at, contents_json, report,
   put_contents, set_paused, open_listing, item_count, offered, wait_for_division, post_listing,
   record, seller,
 }
@@ -253,5 +253,68 @@ test "a bundle's contents change only when none of it can be on sale" {
     _ = set_paused(gift, false)
     wait_for_division()
     expect offered([gift]) == [3] and item_count(soap, "free") == 17
+  })
+}
+
+// ## Orders
+
+test "an order takes its pieces from its listing's hold, and counts once" {
+  with_server(() => {
+    (naver, coupang) = add_storefronts()
+    (soap, box) = (add_item("SOAP", 30), add_item("BOX", 5))
+    gift = open_listing(naver, "GIFT", [(soap, 3), (box, 1)])
+
+    order = report(naver, "N-1", gift, 2)
+    expect order.status() == 201 and order.int_at("oversold") == 0
+    expect order.json_at("pieces") == contents_json([(soap, 6), (box, 2)])
+
+    repeat = report(naver, "N-1", gift, 2)
+    expect repeat.status() == 200 and repeat.body == order.body
+    expect report(naver, "N-1", gift, 1).status() == 409
+    expect report(naver, "N-2", gift, 0).status() == 400
+    expect report(coupang, "C-1", gift, 1).status() == 404
+
+    expect offered([gift]) == [3]
+    expect ["on_hand", "ordered", "held", "free"].map(name => item_count(soap, name))
+      == [30, 6, 9, 15]
+    expect naver.client.get("/orders?reference=N-1").int_at("items.size") == 1
+    expect coupang.client.get("/orders?reference=N-1").int_at("items.size") == 0
+    expect coupang.client.get("/orders/{order.int_at("id")}").status() == 404
+  })
+}
+
+test "two storefronts may use the same reference" {
+  with_server(() => {
+    (naver, coupang) = add_storefronts()
+    soap = add_item("SOAP", 30)
+    for shop in [naver, coupang] {
+      expect report(shop, "1", add_listing(shop, "SINGLE", [(soap, 1)]), 1).status() == 201
+    }
+  })
+}
+
+test "an oversold order is recorded, and cuts the other offers at once" {
+  with_server(() => {
+    (naver, coupang) = add_storefronts()
+    soap = add_item("SOAP", 0)
+    listings = [naver, coupang].map(shop => add_listing(shop, "SINGLE", [(soap, 1)]))
+    _ = record(soap, "receipts", 20)
+    wait_for_division()
+
+    expect report(naver, "N-1", listings[0], 19).int_at("oversold") == 9
+    expect offered(listings).sum() <= 1
+    expect report(naver, "N-2", listings[0], 5).int_at("oversold") == 5
+    expect offered(listings) == [0, 0]
+  })
+}
+
+test "whatever fails, an order that's reported twice at once and then again counts once" {
+  with_server(() => {
+    (naver, soap) = (add_account("Naver", "storefront"), add_item("SOAP", 10))
+    pair = open_listing(naver, "1+1", [(soap, 2)])
+    simulate(() => { _ = tasks.map_index(2, _ => report(naver, "N-1", pair, 2)) })
+
+    expect report(naver, "N-1", pair, 2).int_at("oversold") == 0
+    expect item_count(soap, "ordered") == 4 and offered([pair]) == [3]
   })
 }

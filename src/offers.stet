@@ -21,6 +21,20 @@ fn Offer.changed_to(self, offered: Size) -> Offer {
   Offer { offered, held: @held + (offered - @offered), revision: @revision + 1 }
 }
 
+// Returns the offer after an order, and how many of the order's units had no stock held for them.
+pub fn Offer.sold(self, quantity: Size) -> (Offer, Size) {
+  // An order lets go of no more held stock than it takes for itself.
+  claim (@held - result.0.held) + result.1 == quantity
+  claim result.1 == 0 or result.0.held == 0
+  claim result.0.offered == max(@offered - quantity, 0) and result.0.revision == @revision
+
+  covered = min(quantity, @held)
+  (
+    Offer { ..self, offered: max(@offered - quantity, 0), held: @held - covered },
+    quantity - covered,
+  )
+}
+
 pub type Refusal = wrong_revision | more_than_held
 
 // The storefront has applied `revision`, and is displaying `displayed`. An earlier revision frees

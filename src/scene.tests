@@ -101,3 +101,9 @@ pub fn set_paused(listing: Int, is_paused: Bool) -> Reply {
 pub fn put_contents(listing: Int, contents: [(Int, Int)]) -> Reply {
   seller().put("/listings/{listing}/contents", "\{\"contents\":{contents_json(contents)}}")
 }
+
+pub fn report(shop: Account, reference: Str, listing: Int, quantity: Int) -> Reply {
+  body =
+    json.object().put("reference", reference).put("listing_id", listing).put("quantity", quantity)
+  shop.client.post("/orders", body.finish())
+}

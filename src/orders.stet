@@ -1,0 +1,112 @@
+// Orders, as storefronts report them. Each is for one listing, and keeps its own copy of the pieces
+// that it needs, since the listing's contents may change later.
+import error
+import json { Json }
+import sql { Row }
+import server/db { Page, Tx }
+import server/http
+import server/row
+import server/row_ids { Id }
+import server/verbs { Verbs }
+import ./access { Caller, Orders, Storefront }
+import ./division
+import ./fields { Code, Paging }
+import ./offers { Offer }
+import ./pieces { ItemId }
+
+pub fn add_routes(edit router: http.Router<Text>) {
+  // An order's reference does the job of an idempotency key, and never expires.
+  router.change("POST /orders", report_order, key: :ignored)
+  router.query("GET /orders", list_orders)
+  router.query("GET /orders/:id", show_order)
+}
+
+// ## Reading
+
+type Status = open | shipped | canceled
+Status is Json, Row
+
+// `pieces` is for the whole order, and not for one unit.
+data Part is Json, Row { item_id: ItemId, pieces: Int }
+
+data Order is Json, Row {
+  id: Id<Orders>,
+  storefront_id: Int,
+  reference: Text,
+  listing_id: Int,
+  quantity: Int,
+  oversold: Int,
+  status: Status,
+  pieces: json.AsText<List<Part>>,
+  reported_at: Moment,
+}
+
+fn with_pieces(orders: sql.Rows<Orders>) -> sql.Rows<Order> {
+  """
+    select orders.*, coalesce((
+      select jsonb_agg(jsonb_build_object('item_id', item_id, 'pieces', pieces) order by item_id)
+      from {access.order_parts_of(orders)} where order_id = orders.id), '[]') as pieces
+    from {orders}
+    """
+}
+
+data Filter is http.Query { status: Status? = none, reference: Code? = none }
+
+fn list_orders(caller: Caller, edit tx: Tx, filter: Filter, paging: Paging) -> Page<Order> {
+  var rows = access.visible_orders(caller)
+  if filter.status is some(status) { rows = rows.where("status = {status}") }
+  if filter.reference is some(reference) { rows = rows.where("reference = {reference}") }
+  tx.page<Order>(with_pieces(rows), "id", paging.page())
+}
+
+fn show_order(caller: Caller, edit tx: Tx, id: Int) -> Order {
+  error.found(tx.find<Order>(with_pieces(access.visible_orders(caller)), id))
+}
+
+// ## Reporting
+
+type Quantity = Int where 1 <= it <= 100_000
+data NewOrder is Json { reference: Code, listing_id: Int, quantity: Quantity }
+
+fn report_order(storefront: Storefront, edit tx: Tx, new: NewOrder) -> http.Response {
+  turn = access.take_turn(edit tx)
+  reported = with_pieces(access.visible_orders(storefront.caller))
+  if tx.one<Order>("select * from {reported} where reference = {new.reference}") is some(earlier) {
+    if earlier.listing_id != new.listing_id or earlier.quantity != new.quantity {
+      fail error.conflict("A different order has that reference.", code: "reference_taken")
+    }
+
+    return http.json(200, json.encode(earlier))
+  }
+
+  listings = access.own_listings(storefront, turn)
+  offer = error.found(tx.one<Offer>("select * from {listings} where id = {new.listing_id}"))
+  (after, oversold) = offer.sold(new.quantity)
+  tx.must_change(
+    "update {listings} set offered = {after.offered}, held = {after.held} where id = {new.listing_id}"
+  )
+
+  id = row.required(tx.execute_one<Int>("""
+    insert into {access.all_orders(turn)} (storefront_id, reference, listing_id, quantity, oversold)
+    values (
+      {access.account_id(storefront.caller)}, {new.reference}, {new.listing_id}, {new.quantity},
+      {oversold})
+    returning id
+    """))
+  parts = tx.all<Part>("""
+    select item_id, pieces * {new.quantity} as pieces from {access.all_parts(turn)}
+    where listing_id = {new.listing_id}
+    """)
+  for part in parts {
+    tx.execute("""
+      insert into {access.all_order_parts(turn)} (order_id, item_id, pieces)
+      values ({id}, {part.item_id}, {part.pieces})
+      """)
+    tx.must_change(
+      "update {access.stock(turn)} set ordered = ordered + {part.pieces} where id = {part.item_id}"
+    )
+  }
+
+  division.after_loss(edit tx, turn, parts.map(part => part.item_id))
+  http.json(201, json.encode(show_order(storefront.caller, edit tx, id)))
+}
