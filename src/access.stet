@@ -39,6 +39,18 @@ pub Storefront is verbs.Caller<Text> {
   }
 }
 
+// A storefront or the seller, but not the warehouse.
+pub check SalesDesk { pub readonly caller: Caller }
+
+pub SalesDesk is verbs.Caller<Text> {
+  checks = ["storefront or seller"]
+
+  fn admit(take by: Caller, _given: (), edit _tx: verbs.NoDatabase) -> SalesDesk {
+    if by.role == Int(Role.warehouse) { fail error.forbidden() }
+    SalesDesk { caller: by }
+  }
+}
+
 // The first migration adds this account, which is the seller's.
 const admin_id: Str = "1"
 

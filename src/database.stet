@@ -1,5 +1,6 @@
 // The tables, and the rules that the database keeps about their rows.
 import server/db
+import server/db_rules
 import server/idempotency_sql
 import server/jobs_sql
 
@@ -115,5 +116,8 @@ pub Migrations is db.Schema {
           primary key (order_id, item_id))
         """,
     ),
+    db_rules.on_update("order_closes_once", "orders", "old.status = 'open'"),
+    db_rules.on_update("order_parts_never_change", "order_part", "false"),
+    db_rules.on_delete("order_parts_are_kept", "order_part", "false"),
   ]
 }

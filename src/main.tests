@@ -4,9 +4,9 @@ import server/db { Schema }
 import server/scenarios { anonymous, kill, start }
 import server/test_db
 import ./scene {
-  add_account, add_item, add_listing, add_storefronts, confirm, confirm_at, contents_json, report,
-  put_contents, set_paused, open_listing, item_count, offered, wait_for_division, post_listing,
-  record, seller,
+  add_account, add_item, add_listing, add_storefronts, confirm, confirm_at, close, contents_json,
+  report, put_contents, set_paused, open_listing, item_count, offered, wait_for_division,
+  post_listing, record, seller,
 }
 
 with scenarios
@@ -316,5 +316,79 @@ test "whatever fails, an order that's reported twice at once and then again coun
 
     expect report(naver, "N-1", pair, 2).int_at("oversold") == 0
     expect item_count(soap, "ordered") == 4 and offered([pair]) == [3]
+  })
+}
+
+// ## Canceling and shipping
+
+test "a canceled bundle frees the pieces that it was ordered with, once" {
+  with_server(() => {
+    (naver, coupang) = add_storefronts()
+    items = [add_item("SOAP", 30), add_item("BOX", 5), add_item("TOWEL", 9)]
+    [soap, box, towel] = items
+    gift = open_listing(naver, "GIFT", [(soap, 3), (box, 1)])
+    old_order = report(naver, "N-1", gift, 2).int_at("id")
+
+    _ = set_paused(gift, true)
+    _ = confirm(naver, gift, 0)
+    expect put_contents(gift, [(soap, 1), (towel, 2)]).status() == 200
+    _ = report(naver, "N-2", gift, 1)
+    expect items.map(item => item_count(item, "free")) == [23, 3, 7]
+
+    expect close(coupang.client, old_order, "cancel").status() == 404
+    expect close(add_account("민준", "warehouse").client, old_order, "cancel").status() == 403
+    for client in [naver.client, seller()] {
+      expect close(client, old_order, "cancel").text_at("status") == "canceled"
+      expect items.map(item => item_count(item, "free")) == [29, 5, 7]
+    }
+
+    expect report(naver, "N-1", gift, 2).text_at("status") == "canceled"
+    expect close(seller(), old_order, "ship").contains("already_canceled")
+  })
+}
+
+test "a canceled order's pieces are offered again" {
+  with_server(() => {
+    (naver, soap) = (add_account("Naver", "storefront"), add_item("SOAP", 10))
+    pair = open_listing(naver, "1+1", [(soap, 2)])
+    order = report(naver, "N-1", pair, 2).int_at("id")
+    wait_for_division()
+    _ = close(naver.client, order, "cancel")
+    wait_for_division()
+    expect offered([pair]) == [5]
+  })
+}
+
+test "an order ships whole or not at all, and once" {
+  with_server(() => {
+    (naver, staff) = (add_account("Naver", "storefront"), add_account("민준", "warehouse").client)
+    (soap, box) = (add_item("SOAP", 30), add_item("BOX", 2))
+    order = report(naver, "N-1", open_listing(naver, "GIFT", [(soap, 3), (box, 1)]), 2).int_at("id")
+    expect close(naver.client, order, "ship").status() == 403
+
+    _ = record(box, "breakage", 1)
+    expect close(staff, order, "ship").contains("not_on_hand")
+    expect item_count(soap, "on_hand") == 30
+    expect staff.get("/orders?status=open").int_at("items.size") == 1
+
+    _ = record(box, "receipts", 1)
+    for _ in 0..2 {
+      expect close(staff, order, "ship").text_at("status") == "shipped"
+      expect item_count(soap, "on_hand") == 24 and item_count(soap, "ordered") == 0
+    }
+
+    expect close(naver.client, order, "cancel").contains("already_shipped")
+    expect staff.get("/orders?status=open").int_at("items.size") == 0
+  })
+}
+
+test "when an order is canceled and shipped at once, only one happens" {
+  with_server(() => {
+    (naver, soap) = (add_account("Naver", "storefront"), add_item("SOAP", 10))
+    order = report(naver, "N-1", open_listing(naver, "1+1", [(soap, 2)]), 2).int_at("id")
+    statuses = tasks.map_index(2, at => close(seller(), order, ["cancel", "ship"][at]).status())
+    expect statuses.sorted() == [200, 409]
+    expect item_count(soap, "on_hand") == if statuses[0] == 200 { 10 } else { 6 }
+    expect item_count(soap, "ordered") == 0
   })
 }

@@ -8,7 +8,7 @@ import server/http
 import server/row
 import server/row_ids { Id }
 import server/verbs { Verbs }
-import ./access { Caller, Orders, Storefront }
+import ./access { Caller, Orders, SalesDesk, Storefront, Warehouse }
 import ./division
 import ./fields { Code, Paging }
 import ./offers { Offer }
@@ -19,6 +19,8 @@ pub fn add_routes(edit router: http.Router<Text>) {
   router.change("POST /orders", report_order, key: :ignored)
   router.query("GET /orders", list_orders)
   router.query("GET /orders/:id", show_order)
+  router.change("POST /orders/:id/cancel", cancel)
+  router.change("POST /orders/:id/ship", ship)
 }
 
 // ## Reading
@@ -109,4 +111,56 @@ fn report_order(storefront: Storefront, edit tx: Tx, new: NewOrder) -> http.Resp
 
   division.after_loss(edit tx, turn, parts.map(part => part.item_id))
   http.json(201, json.encode(show_order(storefront.caller, edit tx, id)))
+}
+
+// ## Closing
+// An order is closed once. Closing it again in the same way changes nothing, so a retry is safe.
+
+// The pieces become free, and don't go back to the listing, whose contents may have changed.
+fn cancel(desk: SalesDesk, edit tx: Tx, id: Int) -> Order {
+  turn = access.take_turn(edit tx)
+  order = show_order(desk.caller, edit tx, id)
+  match order.status {
+    :open => {}
+    :canceled => return order
+    :shipped => fail error.conflict(
+      "It has been shipped. Record a return as a receipt.",
+      code: "already_shipped",
+    )
+  }
+
+  for part in order.pieces.value {
+    tx.must_change(
+      "update {access.stock(turn)} set ordered = ordered - {part.pieces} where id = {part.item_id}"
+    )
+  }
+
+  tx.must_change("update {access.all_orders(turn)} set status = 'canceled' where id = {id}")
+  division.request(edit tx, turn)
+  Order { ..order, status: :canceled }
+}
+
+// The pieces were already out of the available stock, so no offer changes.
+fn ship(staff: Warehouse, edit tx: Tx, id: Int) -> Order {
+  turn = access.take_turn(edit tx)
+  order = show_order(staff.caller, edit tx, id)
+  match order.status {
+    :open => {}
+    :shipped => return order
+    :canceled => fail error.conflict("It has been canceled.", code: "already_canceled")
+  }
+
+  for part in order.pieces.value {
+    changed = tx.execute_and_count("""
+      update {access.stock(turn)}
+      set on_hand = on_hand - {part.pieces}, ordered = ordered - {part.pieces}
+      where id = {part.item_id} and on_hand >= {part.pieces}
+      """)
+    if changed == 0 {
+      fail error.conflict("Too few of item {part.item_id} are on the shelf.", code: "not_on_hand")
+    }
+  }
+
+  tx.must_change("update {access.all_orders(turn)} set status = 'shipped' where id = {id}")
+  Order { ..order, status: :shipped }
 }

@@ -107,3 +107,8 @@ pub fn report(shop: Account, reference: Str, listing: Int, quantity: Int) -> Rep
     json.object().put("reference", reference).put("listing_id", listing).put("quantity", quantity)
   shop.client.post("/orders", body.finish())
 }
+
+// `how` is "cancel" or "ship".
+pub fn close(client: TestClient, order: Int, how: Str) -> Reply {
+  client.post("/orders/{order}/{how}", "")
+}
