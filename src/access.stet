@@ -205,6 +205,7 @@ pub check Survey {}
 pub fn Turn.survey(self) -> Survey { Survey {} }
 
 pub fn Survey.items(self) -> sql.Rows<Items> { Items.rows().read_only() }
+pub fn Survey.orders(self) -> sql.Rows<Orders> { Orders.rows().read_only() }
 pub fn Survey.parts(self) -> sql.Rows<ListingParts> { ListingParts.rows().read_only() }
 
 // Those that want stock, or still hold some.

@@ -5,9 +5,20 @@
 // for them doesn't wait for the job.
 import sql { Row }
 import server/db { Tx }
+import server/jobs_sql
 import ./access { Survey, Turn }
 import ./offers { Listing, Offer }
 import ./pieces { ItemId, Pieces, Stock }
+
+const recent_sales_period = 14 * 24h
+
+// Sales stop being recent even when nothing else changes.
+pub fn request_hourly() {
+  jobs_sql.every("ask for a division", 1h, tx => {
+    turn = access.take_turn(edit tx)
+    request(edit tx, turn)
+  })
+}
 
 pub fn run_when_requested() { access.division_times().when_due(divide_as_requested) }
 
@@ -53,6 +64,7 @@ pub data Shelf { listings: List<Listing>, available: Stock }
 data ListingRow is Row {
   id: Int,
   is_paused: Bool,
+  sales: Size,
   offer: Offer,
   item_ids: List<ItemId>,
   pieces: List<Pieces>,
@@ -62,10 +74,15 @@ data Available is Row { id: ItemId, pieces: Int }
 
 pub fn load(edit tx: Tx, survey: Survey) -> Shelf {
   rows = tx.all<ListingRow>("""
-    select listing.id, is_paused, offered, held, revision,
-      array_agg(item_id order by item_id) as item_ids, array_agg(pieces order by item_id) as pieces
-    from {survey.listings_in_play()} join {survey.parts()} on listing_id = listing.id
-    group by listing.id, is_paused, offered, held, revision
+    select listing.id, is_paused, offered, held, revision, item_ids, pieces, coalesce(sales, 0) as sales
+    from {survey.listings_in_play()}
+      join (
+        select listing_id, array_agg(item_id) as item_ids, array_agg(pieces) as pieces
+        from {survey.parts()} group by listing_id) contents on contents.listing_id = listing.id
+      left join (
+        select listing_id, sum(quantity)::bigint as sales from {survey.orders()}
+        where status <> 'canceled' and reported_at > now() - {recent_sales_period}
+        group by listing_id) recent on recent.listing_id = listing.id
     order by listing.id
     """)
   available = tx.all<Available>("select id, on_hand - ordered as pieces from {survey.items()}")
@@ -75,7 +92,7 @@ pub fn load(edit tx: Tx, survey: Survey) -> Shelf {
     contents: Map.of_pairs(
       List.filled_by(row.pieces.size, at => (row.item_ids[at], row.pieces[at]))
     ),
-    sales: 0,
+    sales: row.sales,
     is_paused: row.is_paused,
     offer: row.offer,
   })

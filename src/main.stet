@@ -22,6 +22,7 @@ fn add_routes(edit router: http.Router<Text>) {
   listings.add_routes(edit router)
   orders.add_routes(edit router)
   router.background(division.run_when_requested)
+  router.background(division.request_hourly)
   router.health("/healthz", () => true)
 }
 

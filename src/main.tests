@@ -1,7 +1,7 @@
 // Scenes, which run the whole server. scene.tests has their helpers.
 import tasks
 import server/db { Schema }
-import server/scenarios { anonymous, kill, start }
+import server/scenarios { anonymous, becomes_true, day, kill, start, wait }
 import server/test_db
 import ./scene {
   add_account, add_item, add_listing, add_storefronts, confirm, confirm_at, close, contents_json,
@@ -390,5 +390,51 @@ test "when an order is canceled and shipped at once, only one happens" {
     expect statuses.sorted() == [200, 409]
     expect item_count(soap, "on_hand") == if statuses[0] == 200 { 10 } else { 6 }
     expect item_count(soap, "ordered") == 0
+  })
+}
+
+// ## Recent sales
+
+// Time passes quickest while the server is off.
+fn skip(time: Duration) {
+  kill()
+  wait(time)
+  start([])
+}
+
+test "stock is taken back from a slow listing, until the other's sales are 14 days old" {
+  with_server(() => {
+    (naver, coupang) = add_storefronts()
+    soap = add_item("SOAP", 0)
+    (fast, slow) = (add_listing(naver, "A", [(soap, 1)]), add_listing(coupang, "A", [(soap, 1)]))
+    _ = record(soap, "receipts", 110)
+    wait_for_division()
+
+    _ = report(naver, "N-1", fast, 8)
+    wait_for_division()
+    expect offered([fast, slow]) == [47, 11]
+
+    _ = confirm(coupang, slow, 11)
+    wait_for_division()
+    expect offered([fast, slow]) == [91, 11]
+
+    skip(day * 14 - 10m)
+    wait(1m)
+    expect offered([fast, slow]) == [91, 11]
+    expect becomes_true(61m, () => offered([fast, slow]) == [51, 11])
+  })
+}
+
+test "a shipped order counts as a sale, and a canceled one doesn't" {
+  with_server(() => {
+    (naver, coupang) = add_storefronts()
+    soap = add_item("SOAP", 0)
+    (fast, slow) = (add_listing(naver, "A", [(soap, 1)]), add_listing(coupang, "A", [(soap, 1)]))
+    _ = close(seller(), report(coupang, "C-1", slow, 50).int_at("id"), "cancel")
+    order = report(naver, "N-1", fast, 8).int_at("id")
+    _ = record(soap, "receipts", 110)
+    _ = close(seller(), order, "ship")
+    wait_for_division()
+    expect offered([fast, slow]) == [91, 11]
   })
 }
