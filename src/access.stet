@@ -203,6 +203,7 @@ pub fn division_times() -> jobs_sql.Times<Division, tables.Nobody> {
 pub check Survey {}
 
 pub fn Turn.survey(self) -> Survey { Survey {} }
+pub fn survey_for(_: Seller) -> Survey { Survey {} }
 
 pub fn Survey.items(self) -> sql.Rows<Items> { Items.rows().read_only() }
 pub fn Survey.orders(self) -> sql.Rows<Orders> { Orders.rows().read_only() }

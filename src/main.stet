@@ -10,6 +10,7 @@ import server/db { Db }
 import server/http
 import ./access { Role }
 import ./accounts
+import ./bottlenecks
 import ./database
 import ./division
 import ./items
@@ -21,6 +22,7 @@ fn add_routes(edit router: http.Router<Text>) {
   items.add_routes(edit router)
   listings.add_routes(edit router)
   orders.add_routes(edit router)
+  bottlenecks.add_routes(edit router)
   router.background(division.run_when_requested)
   router.background(division.request_hourly)
   router.health("/healthz", () => true)

@@ -1,4 +1,5 @@
 // Scenes, which run the whole server. scene.tests has their helpers.
+import json
 import tasks
 import server/db { Schema }
 import server/scenarios { anonymous, becomes_true, day, kill, start, wait }
@@ -436,5 +437,32 @@ test "a shipped order counts as a sale, and a canceled one doesn't" {
     _ = close(seller(), order, "ship")
     wait_for_division()
     expect offered([fast, slow]) == [91, 11]
+  })
+}
+
+// ## Bottlenecks
+
+test "the seller sees which shared item limits the most listings" {
+  with_server(() => {
+    (naver, coupang) = add_storefronts()
+    (soap, box) = (add_item("SOAP", 300), add_item("BOX", 4))
+    _ = add_listing(naver, "SINGLE", [(soap, 1)])
+    gifts = [naver, coupang].map(shop => add_listing(shop, "GIFT", [(soap, 3), (box, 1)]))
+    expect seller().get("/bottlenecks").json_at("items.0")
+      == json.object()
+        .put("item_id", box)
+        .put("sku", "BOX")
+        .put("name", "BOX")
+        .put("available", 4)
+        .put("listings_using", 2)
+        .put("listings_limited", 2)
+        .put("limited_listing_ids", gifts)
+        .finish()
+
+    _ = record(box, "receipts", 500)
+    after = seller().get("/bottlenecks")
+    expect after.int_at("items.size") == 1 and after.text_at("items.0.sku") == "SOAP"
+    expect after.int_at("items.0.listings_limited") == 3
+    expect naver.client.get("/bottlenecks").status() == 403
   })
 }

@@ -163,4 +163,6 @@ fn wanted_units(listings: [Listing], available: Stock, free: Stock) -> List<Int>
   List.filled_by(listings.size, at => min(fair[at], listings[at].offer.offered + raises[at]))
 }
 
-fn Listing.demand(self, most: Int) -> Demand { Demand { contents: @contents, sales: @sales, most } }
+pub fn Listing.demand(self, most: Int) -> Demand {
+  Demand { contents: @contents, sales: @sales, most }
+}

@@ -1,0 +1,42 @@
+import ./offers { Listing, Offer }
+import ./pieces { Stock }
+
+const soap = 1
+const towel = 2
+const box = 3
+
+// Each listing has one piece of each of its items, and its position as its id.
+fn shelf_of(stock: [(ItemId, Int)], listings: [List<ItemId>]) -> Shelf {
+  Shelf {
+    available: Stock { counts: Map.of_pairs(stock) },
+    listings: List.filled_by(listings.size, id => Listing {
+      id,
+      contents: Map.of(listings[id], item => (item, pieces.Pieces(1))),
+      sales: 0,
+      is_paused: false,
+      offer: Offer {},
+    }),
+  }
+}
+
+test "a scarce box limits the bundles, though singles use up the rest of their contents" {
+  shelf =
+    shelf_of([(soap, 100), (towel, 100), (box, 4)], [[soap], [towel], [soap, box], [towel, box]])
+  expect ranked(shelf) == [
+    Bottleneck { item_id: box, used_by: 2, limited: [2, 3] },
+    Bottleneck { item_id: soap, used_by: 2, limited: [0] },
+    Bottleneck { item_id: towel, used_by: 2, limited: [1] },
+  ]
+}
+
+test "items that run out together each limit the bundle" {
+  shelf = shelf_of([(soap, 0), (box, -2)], [[soap], [soap, box], [box]])
+  expect ranked(shelf).map(item => item.limited) == [[0, 1], [1, 2]]
+}
+
+test "an item that one listing uses isn't shared, and a paused listing doesn't count" {
+  var shelf = shelf_of([(soap, 100), (box, 1)], [[soap], [soap, box], [box]])
+  shelf.listings[2].is_paused = true
+  expect ranked(shelf) == [Bottleneck { item_id: soap, used_by: 2, limited: [0] }]
+  expect ranked(shelf_of([], [])) == []
+}
