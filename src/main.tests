@@ -1,9 +1,12 @@
 // Scenes, which run the whole server. scene.tests has their helpers.
+import error
 import json
 import tasks
+import server/access_test { Customer }
 import server/db { Schema }
 import server/scenarios { anonymous, becomes_true, day, kill, start, wait }
 import server/test_db
+import ./market
 import ./scene {
   add_account, add_item, add_listing, add_storefronts, confirm, confirm_at, close, contents_json,
   report, put_contents, set_paused, open_listing, item_count, offered, wait_for_division,
@@ -465,4 +468,73 @@ test "the seller sees which shared item limits the most listings" {
     expect after.int_at("items.0.listings_limited") == 3
     expect naver.client.get("/bottlenecks").status() == 403
   })
+}
+
+// ## The whole service
+
+test "slow storefronts never have more on display than is held for them" {
+  set_time_limit(5m)
+  seed = u64(each(1, 2, 3, 4))
+  with_server(() => {
+    var played = market.open(seed)
+    for _ in 0..3 {
+      for _ in 0..70 { played.step() }
+      played.settle()
+    }
+  })
+}
+
+test "the database refuses to reopen an order, or to rewrite its pieces" {
+  with_server(() => {
+    (naver, soap) = (add_account("Naver", "storefront"), add_item("SOAP", 10))
+    order = report(naver, "N-1", open_listing(naver, "1+1", [(soap, 2)]), 2).int_at("id")
+    _ = close(seller(), order, "cancel")
+
+    with db.Pool = db.new_pool(), db.Db = test_db.of_scene() {
+      for attempt in 0..4 {
+        expect db.transaction(tx => {
+          turn = access.take_turn(edit tx)
+          match attempt {
+            0 => tx.execute("update {access.all_orders(turn)} set status = 'open'")
+            1 => tx.execute("update {access.all_order_parts(turn)} set pieces = 1")
+            2 => tx.execute("delete from {access.all_order_parts(turn)}")
+            else => tx.execute("update {access.all_listings(turn)} set offered = held + 1")
+          }
+        }) fails error.Error { .. }
+      }
+    }
+  })
+}
+
+fn set_up_storefront(name: Str) -> Customer {
+  (shop, item) = (add_account(name, "storefront"), add_item(name, 10))
+  for code in ["{name}-1", "{name}-2"] {
+    listing = open_listing(shop, code, [(item, 1)])
+    _ = report(shop, code, listing, 1)
+    _ = confirm(shop, listing, 0)
+  }
+
+  for path in ["/listings", "/orders"] {
+    _ = shop.client.get("{path}?after={shop.client.get("{path}?limit=1").text_at("next")}")
+  }
+
+  Customer {
+    people: [shop.client],
+    staff: [seller()],
+    staff_only: [
+      "/accounts/*",
+      "/items/*",
+      "/bottlenecks",
+      "POST /listings",
+      "PATCH /listings/:id",
+      "PUT /listings/:id/contents",
+      "POST /orders/:id/ship",
+    ],
+  }
+}
+
+// This finds each route by itself, including any that's added later.
+test "each route keeps storefronts apart" {
+  set_time_limit(10m)
+  access_test.run(with_server, set_up_storefront)
 }
