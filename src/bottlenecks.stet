@@ -10,7 +10,9 @@ import ./pieces { ItemId }
 import ./shares { Demand }
 
 pub fn add_routes(edit router: http.Router<Text>) {
-  router.query("GET /bottlenecks", show_bottlenecks)
+  router.with(division.route_options, group => {
+    group.query("GET /bottlenecks", show_bottlenecks)
+  })
 }
 
 // `used_by` counts the listings that contain the item, and `limited` has the ids of those for which

@@ -5,12 +5,17 @@
 // for them doesn't wait for the job.
 import sql { Row }
 import server/db { Tx }
+import server/http
 import server/jobs_sql
 import ./access { Survey, Turn }
 import ./offers { Listing, Offer }
 import ./pieces { ItemId, Pieces, Stock }
 
 const recent_sales_period = 14 * 24h
+
+// For a route that may read and divide the whole shelf. At the largest size that takes over 100 ms,
+// which is too near the usual limit.
+pub const route_options = http.Options { cpu: 5s }
 
 // Sales stop being recent even when nothing else changes.
 pub fn request_hourly() {

@@ -15,7 +15,10 @@ pub fn add_routes(edit router: http.Router<Text>) {
   router.read("GET /items", list_items)
   router.query("GET /items/:id", show_item)
   router.change("POST /items/:id/receipts", record_receipt)
-  router.change("POST /items/:id/breakage", record_breakage)
+  router.with(division.route_options, group => {
+    group.change("POST /items/:id/breakage", record_breakage)
+  })
+
   router.query("GET /items/:id/movements", list_movements)
 }
 

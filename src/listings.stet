@@ -5,6 +5,7 @@ import json { Json }
 import sql { Row }
 import server/db { Page, Tx }
 import server/http { Created }
+import server/row
 import server/row_ids { Id }
 import server/verbs { Verbs }
 import ./access { Caller, Listings, Seller, Storefront, Turn }
@@ -28,6 +29,20 @@ data Part is Json, Row { item_id: Int, pieces: Pieces }
 type Contents = List<Part>
   where 1 <= it.size <= 20 and Set.of(it.map(part => part.item_id)).size == it.size,
     "must have 1 to 20 items, each named once"
+
+// A division reads every listing that wants stock or holds some, so their number sets its cost.
+const max_listings_in_play = 20_000
+
+// Call this after a change that may have brought a listing into play.
+fn check_quota(edit tx: Tx, turn: Turn) {
+  count = row.required(tx.one<Int>("select count(*) from {turn.survey().listings_in_play()}"))
+  if count > max_listings_in_play {
+    fail error.conflict(
+      "At most {max_listings_in_play} listings can be on sale. Pause one first.",
+      code: "too_many_listings",
+    )
+  }
+}
 
 // ## Reading
 
@@ -84,6 +99,7 @@ fn add_listing(seller: Seller, edit tx: Tx, new: NewListing) -> Created<Listing>
     on conflict (storefront_id, code) do nothing returning id
     """)
   id = added else fail error.conflict("That storefront already has that code.", code: "code_taken")
+  check_quota(edit tx, turn)
   add_parts(edit tx, turn, id, new.contents)
   division.request(edit tx, turn)
   Created(show_listing(http.caller_of_staff(seller), edit tx, id))
@@ -116,6 +132,7 @@ fn change_listing(seller: Seller, edit tx: Tx, id: Int, patch: http.Patch<Settin
       offered = case when {after.is_paused} then 0 else offered end
     where id = {id}
     """)
+  if before.is_paused and not after.is_paused { check_quota(edit tx, turn) }
   if after.is_paused != before.is_paused { division.request(edit tx, turn) }
   show_listing(http.caller_of_staff(seller), edit tx, id)
 }

@@ -16,7 +16,10 @@ import ./pieces { ItemId }
 
 pub fn add_routes(edit router: http.Router<Text>) {
   // An order's reference does the job of an idempotency key, and never expires.
-  router.change("POST /orders", report_order, key: :ignored)
+  router.with(division.route_options, group => {
+    group.change("POST /orders", report_order, key: :ignored)
+  })
+
   router.query("GET /orders", list_orders)
   router.query("GET /orders/:id", show_order)
   router.change("POST /orders/:id/cancel", cancel)

@@ -1,0 +1,76 @@
+#!/usr/bin/env python3
+# The largest shelf that the limits allow: 20,000 listings of 20 items each, which all share one box.
+import os
+import subprocess
+import sys
+import time
+
+sys.dont_write_bytecode = True
+from server import SELLER, running, wait_until
+
+BOX = 1
+
+# Adding these through the API would take minutes. The first 200,000 orders are the recent sales.
+FILL = """
+insert into item (sku, name, on_hand)
+  select 'SKU-' || n, '상품 ' || n, case when n = 1 then 999999999 else n * 7919 % 5000 * 100000 end
+  from generate_series(1, 5000) n;
+insert into listing (storefront_id, code, title)
+  select {shop}, 'L-' || n, repeat('선', 200) from generate_series(1, 19999) n;
+insert into listing_part (listing_id, item_id, pieces)
+  select id, case when k = 0 then 1 else 2 + (id * 31 + k * (1 + id % 200)) % 4999 end, 1 + id * k % 1000
+  from listing, generate_series(0, 19) k;
+insert into orders (storefront_id, reference, listing_id, quantity, oversold, status)
+  select {shop}, 'O-' || n, 1 + n::bigint * n % 19999, 1 + n % 3, 0, 'shipped'
+  from generate_series(1, 200000) n;
+analyze item, listing, listing_part, orders
+"""
+
+with running() as server:
+    def timed(token, method, path, body=None):
+        start = time.monotonic()
+        reply = server.call(token, method, path, body)
+        print(f"{time.monotonic() - start:6.3f} s  {method} {path}", flush=True)
+        return reply
+
+    shop, token = server.add_storefront("Naver")
+    subprocess.run(
+        ["psql", "-qX", "-v", "ON_ERROR_STOP=1", os.environ["DATABASE_URL"], "-c", FILL.format(shop=shop)],
+        check=True,
+    )
+
+    contents = [{"item_id": item, "pieces": 1000} for item in range(1, 21)]
+    new = {"storefront_id": shop, "code": "LAST", "title": "선" * 200, "contents": contents}
+    last = f"/listings/{timed(SELLER, 'POST', '/listings', new)['id']}"
+    status, refusal = server.send(SELLER, "POST", "/listings", {**new, "code": "EXTRA"})
+    assert (status, refusal["code"]) == (409, "too_many_listings")
+
+    start = time.monotonic()
+    wait_until(lambda: server.call(token, "GET", last)["offer"]["offered"] > 0)
+    print(f"{time.monotonic() - start:6.3f} s  until the first offers", flush=True)
+
+    assert all(item["free"] >= 0 for item in timed(SELLER, "GET", "/items")["items"])
+    assert len(timed(token, "GET", "/listings")["items"]) == 500
+    assert len(timed(token, "GET", "/orders")["items"]) == 500
+    assert timed(token, "GET", "/listings?awaits_confirmation=true")["items"] == []
+    assert timed(SELLER, "GET", "/bottlenecks")["items"][0]["listings_limited"] > 1
+
+    order = timed(token, "POST", "/orders", {"reference": "A", "listing_id": 1, "quantity": 1})
+    timed(SELLER, "POST", f"/orders/{order['id']}/ship")
+    order = timed(token, "POST", "/orders", {"reference": "B", "listing_id": 20000, "quantity": 100000})
+    assert order["oversold"] > 0
+    timed(token, "POST", f"/orders/{order['id']}/cancel")
+
+    # Every offer has to be cut before this is answered.
+    boxes = server.call(SELLER, "GET", f"/items/{BOX}")["on_hand"]
+    timed(SELLER, "POST", f"/items/{BOX}/breakage", {"pieces": boxes})
+    assert all(listing["offer"]["offered"] == 0 for listing in server.call(token, "GET", "/listings")["items"])
+    assert timed(SELLER, "GET", "/bottlenecks")["items"][0]["listings_limited"] == 20000
+
+    # A paused listing makes room once it holds nothing, and then can't come back over the quota.
+    revision = timed(SELLER, "PATCH", last, {"is_paused": True})["offer"]["revision"]
+    timed(token, "POST", f"{last}/confirmations", {"revision": revision, "displayed": 0})
+    timed(SELLER, "PUT", f"{last}/contents", {"contents": contents})
+    timed(SELLER, "POST", "/listings", {**new, "code": "EXTRA"})
+    status, refusal = server.send(SELLER, "PATCH", last, {"is_paused": False})
+    assert (status, refusal["code"]) == (409, "too_many_listings")
