@@ -112,7 +112,14 @@ fn report_order(storefront: Storefront, edit tx: Tx, new: NewOrder) -> http.Resp
     )
   }
 
-  division.after_loss(edit tx, turn, parts.map(part => part.item_id))
+  // An order within its offer takes the same pieces from the offers as from the stock, so they
+  // still fit.
+  if new.quantity <= offer.offered {
+    division.request(edit tx, turn)
+  } else {
+    division.after_loss(edit tx, turn, parts.map(part => part.item_id))
+  }
+
   http.json(201, json.encode(show_order(storefront.caller, edit tx, id)))
 }
 
