@@ -22,3 +22,26 @@ SPEC.md is a short brief, so these were decided here. The owner may want them ot
 4. An order counts once, however often it's reported, and its pieces leave the shelf once.
 5. After breakage or an oversold order, my offers are cut at once to what's left.
 6. A storefront never sees or changes another's listings or orders.
+
+## Other rules
+- Offers follow a change within about a second, and follow aging sales within an hour. Pausing a
+  listing, or a loss that leaves too little for the offers, cuts them before the reply.
+- Every listing gets one unit while stock lasts, best sellers first and then oldest first. The rest
+  goes in proportion to recent units sold, plus one. What a bundle can't use goes to the others.
+- A canceled order isn't a sale. Its pieces become free for any listing.
+- Part of a listing's share stays free while it waits for its own confirmation, or for another of
+  its items. It isn't lent to other listings.
+- An order is for one listing, and is canceled or shipped whole. Report each line of a cart under its
+  own reference. To reduce an order, report the smaller one and then cancel the first.
+- An order for a paused listing is still recorded. One that's reported again after it's canceled
+  stays canceled.
+- Breakage can't be more than what's on hand, and an order ships only if all its pieces are there.
+  The warehouse chooses which orders go first in a shortage.
+- An item limits a listing if it's the first of that listing's items to run out as the stock is
+  divided by sales. Items that run out together each count. So every listing on sale has a limiting
+  item, even when stock is plentiful.
+- The bottlenecks leave out paused listings, and items that only one listing on sale contains.
+- SKUs, listing codes and order references are 1 to 100 ASCII characters with no spaces, and case
+  matters. Names, titles and notes have up to 200 characters in any language.
+- Nothing is deleted. To retire a listing, pause it. It counts toward the 20,000 until it holds
+  nothing.
