@@ -13,6 +13,9 @@ import ./pieces { ItemId, Pieces, Stock }
 
 const recent_sales_period = 14 * 24h
 
+// Without a pause, divisions of a large and busy shelf would hold its lock nearly all the time.
+const gathering_time = 500ms
+
 // For a route that may read and divide the whole shelf. At the largest size that takes over 100 ms,
 // which is too near the usual limit.
 pub const route_options = http.Options { cpu: 5s }
@@ -36,7 +39,8 @@ fn divide_as_requested(_: Text, edit tx: Tx, _key: Str) {
 // The job locks this row before it takes its turn. The condition keeps a request from waiting for
 // that lock, which would be a deadlock.
 pub fn request(edit tx: Tx, turn: Turn) {
-  tx.execute("update {access.division(turn)} set due_at = now() where due_at is null")
+  due_at = Clock.now() + gathering_time
+  tx.execute("update {access.division(turn)} set due_at = {due_at} where due_at is null")
 }
 
 // Call this after a change that leaves less of these items available.

@@ -313,6 +313,7 @@ test "an oversold order is recorded, and cuts the other offers at once" {
 }
 
 test "whatever fails, an order that's reported twice at once and then again counts once" {
+  set_time_limit(5m)
   with_server(() => {
     (naver, soap) = (add_account("Naver", "storefront"), add_item("SOAP", 10))
     pair = open_listing(naver, "1+1", [(soap, 2)])
