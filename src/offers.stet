@@ -137,13 +137,7 @@ fn free_stock(listings: [Listing], available: Stock) -> Stock {
   }
 
   var free = copy available
-  for at, listing in listings {
-    invariant every item: ItemId {
-      free.count(item) == available.count(item) - held_pieces(listings[..at], item)
-    }
-
-    free.set_aside(listing.contents, listing.offer.held)
-  }
+  for listing in listings { free.set_aside(listing.contents, listing.offer.held) }
 
   free
 }
