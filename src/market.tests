@@ -1,7 +1,6 @@
 // Plays storefronts and a warehouse against the server, and keeps its own books of what's on the
 // shelf, on order and on display. The storefronts are honest but slow: they display old offers, and
 // their confirmations arrive late, twice and out of order.
-import arrays
 import random
 import ./scene { Account }
 
@@ -18,7 +17,7 @@ data Page {
   confirmations: List<(Int, Int)> = [],
 }
 
-data OpenOrder { id: Int, pieces: [Int; item_count] }
+data OpenOrder { id: Int, pieces: List<Int> }
 
 pub type Market {
   rng: random.Rng,
@@ -95,7 +94,7 @@ fn Market.sell(edit self, at: Int) {
   order = scene.report(page.shop, "{@references}", page.id, quantity)
   expect order.int_at("oversold") == 0
 
-  pieces = arrays.map(page.contents, count => count * quantity)
+  pieces = page.contents.map(count => count * quantity)
   @orders.push(OpenOrder { id: order.int_at("id"), pieces })
 }
 
