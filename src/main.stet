@@ -6,8 +6,8 @@
 // 1. Raises fit in the free stock: the claims of offers.revise, which makes every raise.
 // 2. Stock moves only after a confirmation: the claims in offers.stet, since only a confirmation or
 //    a listing's own order lowers what it holds.
-// 3. A cancellation frees its order's pieces: it reads them from order_part, which the database
-//    never lets change, and a database rule lets an order close only once.
+// 3. A cancellation frees its order's pieces: the claims in counts.stet. It reads them from
+//    order_part, which the database never lets change, and a rule lets an order close only once.
 // 4. An order counts once: a unique key on its reference, and that same rule.
 // 5. A loss cuts the offers at once: division.after_loss, in the same transaction.
 // 6. Storefronts are kept apart: access.stet, and a test that tries each route.

@@ -8,11 +8,12 @@ import server/http
 import server/row
 import server/row_ids { Id }
 import server/verbs { Verbs }
-import ./access { Caller, Orders, SalesDesk, Storefront, Warehouse }
+import ./access { Caller, Orders, SalesDesk, Storefront, Turn, Warehouse }
+import ./counts { Counts, Status }
 import ./division
 import ./fields { Code, Paging }
 import ./offers { Offer }
-import ./pieces { ItemId }
+import ./pieces { ItemId, Pieces, Stock }
 
 pub fn add_routes(edit router: http.Router<Text>) {
   // An order's reference does the job of an idempotency key, and never expires.
@@ -27,9 +28,6 @@ pub fn add_routes(edit router: http.Router<Text>) {
 }
 
 // ## Reading
-
-type Status = open | shipped | canceled
-Status is Json, Row
 
 // `pieces` is for the whole order, and not for one unit.
 data Part is Json, Row { item_id: ItemId, pieces: Int }
@@ -68,10 +66,34 @@ fn show_order(caller: Caller, edit tx: Tx, id: Int) -> Order {
   error.found(tx.find<Order>(with_pieces(access.visible_orders(caller)), id))
 }
 
+// ## The counts of an order's items
+
+data CountRow is Row { id: ItemId, on_hand: Int, ordered: Int }
+
+fn load_counts(edit tx: Tx, turn: Turn, item_ids: [ItemId]) -> Counts {
+  rows = tx.all<CountRow>(
+    "select id, on_hand, ordered from {access.stock(turn)} where id = any({item_ids})"
+  )
+  Counts {
+    on_hand: Stock { counts: Map.of(rows, item => (item.id, item.on_hand)) },
+    ordered: Stock { counts: Map.of(rows, item => (item.id, item.ordered)) },
+  }
+}
+
+fn save_counts(edit tx: Tx, turn: Turn, changed: Counts) {
+  for id, ordered in changed.ordered.counts {
+    tx.must_change("""
+      update {access.stock(turn)} set on_hand = {changed.on_hand.count(id)}, ordered = {ordered}
+      where id = {id}
+      """)
+  }
+}
+
 // ## Reporting
 
 type Quantity = Int where 1 <= it <= 100_000
 data NewOrder is Json { reference: Code, listing_id: Int, quantity: Quantity }
+data UnitPart is Row { item_id: ItemId, pieces: Pieces }
 
 fn report_order(storefront: Storefront, edit tx: Tx, new: NewOrder) -> http.Response {
   turn = access.take_turn(edit tx)
@@ -98,18 +120,18 @@ fn report_order(storefront: Storefront, edit tx: Tx, new: NewOrder) -> http.Resp
       {oversold})
     returning id
     """))
-  parts = tx.all<Part>("""
-    select item_id, pieces * {new.quantity} as pieces from {access.all_parts(turn)}
-    where listing_id = {new.listing_id}
-    """)
-  for part in parts {
+  parts = tx.all<UnitPart>(
+    "select item_id, pieces from {access.all_parts(turn)} where listing_id = {new.listing_id}"
+  )
+  contents = Map.of(parts, part => (part.item_id, part.pieces))
+  var stock = load_counts(edit tx, turn, contents.keys())
+  placed = stock.place(contents, new.quantity)
+  save_counts(edit tx, turn, stock)
+  for item_id, count in placed.pieces.counts {
     tx.execute("""
       insert into {access.all_order_parts(turn)} (order_id, item_id, pieces)
-      values ({id}, {part.item_id}, {part.pieces})
+      values ({id}, {item_id}, {count})
       """)
-    tx.must_change(
-      "update {access.stock(turn)} set ordered = ordered + {part.pieces} where id = {part.item_id}"
-    )
   }
 
   // An order within its offer takes the same pieces from the offers as from the stock, so they
@@ -117,60 +139,54 @@ fn report_order(storefront: Storefront, edit tx: Tx, new: NewOrder) -> http.Resp
   if new.quantity <= offer.offered {
     division.request(edit tx, turn)
   } else {
-    division.after_loss(edit tx, turn, parts.map(part => part.item_id))
+    division.after_loss(edit tx, turn, contents.keys())
   }
 
   http.json(201, json.encode(show_order(storefront.caller, edit tx, id)))
 }
 
 // ## Closing
-// An order is closed once. Closing it again in the same way changes nothing, so a retry is safe.
 
 // The pieces become free, and don't go back to the listing, whose contents may have changed.
 fn cancel(desk: SalesDesk, edit tx: Tx, id: Int) -> Order {
-  turn = access.take_turn(edit tx)
-  order = show_order(desk.caller, edit tx, id)
-  match order.status {
-    :open => {}
-    :canceled => return order
-    :shipped => fail error.conflict(
-      "It has been shipped. Record a return as a receipt.",
-      code: "already_shipped",
-    )
-  }
-
-  for part in order.pieces.value {
-    tx.must_change(
-      "update {access.stock(turn)} set ordered = ordered - {part.pieces} where id = {part.item_id}"
-    )
-  }
-
-  tx.must_change("update {access.all_orders(turn)} set status = 'canceled' where id = {id}")
-  division.request(edit tx, turn)
-  Order { ..order, status: :canceled }
+  close(desk.caller, edit tx, id, Counts.cancel)
 }
 
-// The pieces were already out of the available stock, so no offer changes.
 fn ship(staff: Warehouse, edit tx: Tx, id: Int) -> Order {
+  close(staff.caller, edit tx, id, Counts.ship)
+}
+
+fn close(
+  caller: Caller,
+  edit tx: Tx,
+  id: Int,
+  rule: fn(edit Counts, edit counts.Order) fails counts.Refusal,
+) -> Order {
   turn = access.take_turn(edit tx)
-  order = show_order(staff.caller, edit tx, id)
-  match order.status {
-    :open => {}
-    :shipped => return order
-    :canceled => fail error.conflict("It has been canceled.", code: "already_canceled")
+  before = show_order(caller, edit tx, id)
+  var order = counts.Order {
+    status: before.status,
+    pieces: Stock { counts: Map.of(before.pieces.value, part => (part.item_id, part.pieces)) },
   }
 
-  for part in order.pieces.value {
-    changed = tx.execute_and_count("""
-      update {access.stock(turn)}
-      set on_hand = on_hand - {part.pieces}, ordered = ordered - {part.pieces}
-      where id = {part.item_id} and on_hand >= {part.pieces}
-      """)
-    if changed == 0 {
-      fail error.conflict("Too few of item {part.item_id} are on the shelf.", code: "not_on_hand")
-    }
-  }
+  var stock = load_counts(edit tx, turn, order.pieces.counts.keys())
+  rule(edit stock, edit order) catch refusal { fail conflict_for(refusal) }
+  if order.status == before.status { return before }
 
-  tx.must_change("update {access.all_orders(turn)} set status = 'shipped' where id = {id}")
-  Order { ..order, status: :shipped }
+  save_counts(edit tx, turn, stock)
+  tx.must_change("update {access.all_orders(turn)} set status = {order.status} where id = {id}")
+
+  // Shipped pieces were already out of the available stock, so no offer changes.
+  if order.status == :canceled { division.request(edit tx, turn) }
+  Order { ..before, status: order.status }
+}
+
+fn conflict_for(refusal: counts.Refusal) -> error.Error {
+  match refusal {
+    :already_shipped =>
+      error.conflict("It has been shipped. Record a return as a receipt.", code: "already_shipped")
+    :already_canceled => error.conflict("It has been canceled.", code: "already_canceled")
+    :not_on_hand(item) =>
+      error.conflict("Too few of item {item} are on the shelf.", code: "not_on_hand")
+  }
 }

@@ -28,3 +28,15 @@ pub fn Stock.set_aside(edit self, contents: Contents, units: Int) {
 
   for item, pieces in contents { @counts[item] = @count(item) - units * pieces }
 }
+
+pub fn Stock.add(edit self, more: Stock) {
+  claim every item: ItemId { @count(item) == (old self).count(item) + more.count(item) }
+
+  for item, pieces in more.counts { @counts[item] = @count(item) + pieces }
+}
+
+pub fn Stock.remove(edit self, part: Stock) {
+  claim every item: ItemId { @count(item) == (old self).count(item) - part.count(item) }
+
+  for item, pieces in part.counts { @counts[item] = @count(item) - pieces }
+}
