@@ -119,5 +119,32 @@ pub Migrations is db.Schema {
     db_rules.on_update("order_closes_once", "orders", "old.status = 'open'"),
     db_rules.on_update("order_parts_never_change", "order_part", "false"),
     db_rules.on_delete("order_parts_are_kept", "order_part", "false"),
+
+    // now() is the same throughout a transaction, so in a rule it picks out that transaction's
+    // rows.
+    db_rules.on_insert(
+      "order_copies_its_listing",
+      "orders",
+      """
+        new.status = 'open' and new.reported_at = now()
+          and new.storefront_id = (select storefront_id from listing where id = new.listing_id)
+          and (select jsonb_object_agg(item_id, pieces) from order_part where order_id = new.id) = (
+            select jsonb_object_agg(item_id, pieces * new.quantity) from listing_part
+            where listing_id = new.listing_id)
+        """,
+    ).ignorable(),
+    db_rules.on_insert(
+      "order_parts_are_never_added",
+      "order_part",
+      "exists (select 1 from orders where id = new.order_id and reported_at = now())",
+    ).ignorable(),
+    db_rules.on_update(
+      "only_an_orders_status_changes",
+      "orders",
+      """
+        (new.storefront_id, new.reference, new.listing_id, new.quantity, new.oversold, new.reported_at)
+          = (old.storefront_id, old.reference, old.listing_id, old.quantity, old.oversold, old.reported_at)
+        """,
+    ).ignorable(),
   ]
 }

@@ -1,5 +1,4 @@
 // Scenes, which run the whole server. scene.tests has their helpers.
-import error
 import json
 import tasks
 import server/access_test { Customer }
@@ -481,28 +480,6 @@ test "slow storefronts never have more on display than is held for them" {
     for _ in 0..3 {
       for _ in 0..70 { played.step() }
       played.settle()
-    }
-  })
-}
-
-test "the database refuses to reopen an order, or to rewrite its pieces" {
-  with_server(() => {
-    (naver, soap) = (add_account("Naver", "storefront"), add_item("SOAP", 10))
-    order = report(naver, "N-1", open_listing(naver, "1+1", [(soap, 2)]), 2).int_at("id")
-    _ = close(seller(), order, "cancel")
-
-    with db.Pool = db.new_pool(), db.Db = test_db.of_scene() {
-      for attempt in 0..4 {
-        expect db.transaction(tx => {
-          turn = access.take_turn(edit tx)
-          match attempt {
-            0 => tx.execute("update {access.all_orders(turn)} set status = 'open'")
-            1 => tx.execute("update {access.all_order_parts(turn)} set pieces = 1")
-            2 => tx.execute("delete from {access.all_order_parts(turn)}")
-            else => tx.execute("update {access.all_listings(turn)} set offered = held + 1")
-          }
-        }) fails error.Error { .. }
-      }
     }
   })
 }

@@ -11,19 +11,26 @@ from server import SELLER, running, wait_until
 BOX = 1
 
 # Adding these through the API would take minutes. The first 200,000 orders are the recent sales.
+# Each listing held just a box when they were made, and gets its other items afterward.
 FILL = """
+begin;
 insert into item (sku, name, on_hand)
   select 'SKU-' || n, '상품 ' || n, case when n = 1 then 999999999 else n * 7919 % 5000 * 100000 end
   from generate_series(1, 5000) n;
 insert into listing (storefront_id, code, title)
   select {shop}, 'L-' || n, repeat('선', 200) from generate_series(1, 19999) n;
-insert into listing_part (listing_id, item_id, pieces)
-  select id, case when k = 0 then 1 else 2 + (id * 31 + k * (1 + id % 200)) % 4999 end, 1 + id * k % 1000
-  from listing, generate_series(0, 19) k;
-insert into orders (storefront_id, reference, listing_id, quantity, oversold, status)
-  select {shop}, 'O-' || n, 1 + n::bigint * n % 19999, 1 + n % 3, 0, 'shipped'
+insert into listing_part (listing_id, item_id, pieces) select id, 1, 1 from listing;
+insert into orders (storefront_id, reference, listing_id, quantity, oversold)
+  select {shop}, 'O-' || n, 1 + n::bigint * n % 19999, 1 + n % 3, 1 + n % 3
   from generate_series(1, 200000) n;
-analyze item, listing, listing_part, orders
+insert into order_part (order_id, item_id, pieces) select id, 1, quantity from orders;
+update orders set status = 'shipped';
+analyze item, listing, listing_part, orders, order_part;
+commit;
+insert into listing_part (listing_id, item_id, pieces)
+  select id, 2 + (id * 31 + k * (1 + id % 200)) % 4999, 1 + id * k % 1000
+  from listing, generate_series(1, 19) k;
+analyze listing_part
 """
 
 with running() as server:

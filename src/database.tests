@@ -1,0 +1,105 @@
+// Sends the database what a faulty route might, and expects the rule that's meant for it to refuse.
+import keys
+import sql
+import server/scenarios
+import server/test_db
+import ./main
+import ./scene { add_item, add_storefronts, close, open_listing, report, seller }
+
+with scenarios
+with keys.Keys, keys.KeyChecks = scene.test_keys()
+
+// The server leaves these rows, named here by their ids:
+// - Item 1 has 26 soaps on hand and item 2 has 5 boxes. Item 3, a towel, has none.
+// - Listing 1 is storefront 2's gift, of 2 soaps and a box. It's offered 3 and holds 3.
+// - Order 1 is open, order 2 is canceled and order 3 is shipped. Each is for 2 gifts.
+fn with_shelf(steps: fn()) {
+  test_db.run(main.main, Migrations.steps, () => {
+    (naver, _) = add_storefronts()
+    (soap, box, _) = (add_item("SOAP", 30), add_item("BOX", 7), add_item("TOWEL", 0))
+    gift = open_listing(naver, "GIFT", [(soap, 2), (box, 1)])
+    for reference in ["1", "2", "3"] { expect report(naver, reference, gift, 2).status() == 201 }
+    expect close(seller(), 2, "cancel").status() == 200
+    expect close(seller(), 3, "ship").status() == 200
+    scene.wait_for_division()
+    expect scene.offered([gift]) == [3]
+    steps()
+  })
+}
+
+// Sends the statements in one transaction, and returns why it failed.
+fn refusal(statements: [sql.Statement]) -> Text? {
+  with db.Pool = db.new_pool(), db.Db = test_db.of_scene() {
+    db.transaction(tx => {
+      for statement in statements { tx.execute(statement) }
+    }) catch e {
+      return "{e}"
+    }
+  }
+
+  none
+}
+
+fn expect_refused(rule: Str, statements: [sql.Statement]) {
+  expect refusal(statements) == "it broke the rule {rule}"
+}
+
+// What a check constraint says, which doesn't give its name.
+const invalid: Str = "a value is invalid"
+
+// ## Orders
+
+test "an order closes once, and nothing else about it changes" {
+  with_shelf(() => {
+    expect_refused("order_closes_once", ["update orders set status = 'open' where id = 2"])
+    expect_refused("order_closes_once", ["update orders set status = 'canceled' where id = 3"])
+    expect_refused("only_an_orders_status_changes", ["update orders set quantity = 1 where id = 1"])
+    expect_refused("only_an_orders_status_changes", [
+      "update orders set reported_at = now() where id = 1",
+    ])
+  })
+}
+
+test "an order's pieces are never rewritten, deleted or added to" {
+  with_shelf(() => {
+    expect_refused("order_parts_never_change", ["update order_part set pieces = 1"])
+    expect_refused("order_parts_are_kept", ["delete from order_part"])
+    expect_refused("order_parts_are_never_added", ["insert into order_part values (2, 3, 1)"])
+  })
+}
+
+// Records order 9 for one gift, but with these pieces of soap and of boxes.
+fn new_order(soaps: Int, boxes: Int, storefront: Int = 2) -> List<sql.Statement> {
+  [
+    """
+      insert into orders (id, storefront_id, reference, listing_id, quantity, oversold)
+      values (9, {storefront}, '9', 1, 1, 0)
+      """,
+    """
+      insert into order_part select 9, * from (values (1, {soaps}::bigint), (2, {boxes})) part (item, pieces)
+      where pieces > 0
+      """,
+    "update item set ordered = ordered + {soaps} where id = 1",
+    "update item set ordered = ordered + {boxes} where id = 2",
+    "update listing set offered = 2, held = 2",
+  ]
+}
+
+test "a new order has its listing's storefront, and exactly its pieces" {
+  with_shelf(() => {
+    for (soaps, boxes) in [(1, 1), (3, 1), (2, 0), (0, 0)] {
+      expect_refused("order_copies_its_listing", new_order(soaps, boxes))
+    }
+
+    expect_refused("order_copies_its_listing", new_order(2, 1, storefront: 3))
+    expect refusal(new_order(2, 1)) is none
+  })
+}
+
+// ## Offers
+
+test "an offer is never above what's held" {
+  with_shelf(() => {
+    expect refusal(["update listing set offered = held + 1"]) == invalid
+  })
+}
