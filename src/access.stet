@@ -108,7 +108,12 @@ pub fn accounts(_: Seller) -> sql.Writable<Accounts, sql.Everyone> { Accounts.ro
 // ## Items
 
 pub type Items {}
-Items is tables.Shared { name = "item" }
+
+// Only the database writes the tally, which it checks the server's counts against.
+Items is tables.Shared {
+  name = "item"
+  fixed = ["tallied_on_hand", "tallied_ordered"]
+}
 
 pub Items is row_ids.Table {
   Key = Int

@@ -3,6 +3,7 @@ import server/db
 import server/db_rules
 import server/idempotency_sql
 import server/jobs_sql
+import ./triggers
 
 pub type Migrations {}
 
@@ -119,25 +120,8 @@ pub Migrations is db.Schema {
     db_rules.on_update("order_closes_once", "orders", "old.status = 'open'"),
     db_rules.on_update("order_parts_never_change", "order_part", "false"),
     db_rules.on_delete("order_parts_are_kept", "order_part", "false"),
-
-    // now() is the same throughout a transaction, so in a rule it picks out that transaction's
-    // rows.
-    db_rules.on_insert(
-      "order_copies_its_listing",
-      "orders",
-      """
-        new.status = 'open' and new.reported_at = now()
-          and new.storefront_id = (select storefront_id from listing where id = new.listing_id)
-          and (select jsonb_object_agg(item_id, pieces) from order_part where order_id = new.id) = (
-            select jsonb_object_agg(item_id, pieces * new.quantity) from listing_part
-            where listing_id = new.listing_id)
-        """,
-    ).ignorable(),
-    db_rules.on_insert(
-      "order_parts_are_never_added",
-      "order_part",
-      "exists (select 1 from orders where id = new.order_id and reported_at = now())",
-    ).ignorable(),
+    db.step("create_refuse", triggers.refuse).ignorable(),
+    db.step("check_new_orders", triggers.check_new_orders).ignorable(),
     db_rules.on_update(
       "only_an_orders_status_changes",
       "orders",
@@ -146,5 +130,8 @@ pub Migrations is db.Schema {
           = (old.storefront_id, old.reference, old.listing_id, old.quantity, old.oversold, old.reported_at)
         """,
     ).ignorable(),
+    db_rules.on_update("movements_never_change", "movement", "false").ignorable(),
+    db_rules.on_delete("movements_are_kept", "movement", "false").ignorable(),
+    db.step("tally_counts", triggers.tally_counts).ignorable(),
   ]
 }

@@ -96,10 +96,104 @@ test "a new order has its listing's storefront, and exactly its pieces" {
   })
 }
 
+// ## Counts
+
+// Cancels order 1, whose pieces are 4 soaps and 2 boxes, and frees these.
+fn cancellation(soaps: Int, boxes: Int, towels: Int) -> List<sql.Statement> {
+  [
+    "update orders set status = 'canceled' where id = 1",
+    "update item set ordered = ordered - {soaps} where id = 1",
+    "update item set ordered = ordered - {boxes} where id = 2",
+    "update item set on_hand = on_hand + {towels} where id = 3",
+  ]
+}
+
+test "a cancellation frees no more and no less than its order's pieces" {
+  with_shelf(() => {
+    for (soaps, boxes, towels) in [(0, 0, 0), (2, 1, 0), (4, 0, 0), (4, 2, 1)] {
+      expect_refused("counts_match_the_records", cancellation(soaps, boxes, towels))
+    }
+
+    expect_refused("counts_match_the_records", [
+      "update orders set status = 'canceled' where id = 1",
+    ])
+    expect_refused("counts_match_the_records", ["update item set ordered = 0"])
+    expect refusal(cancellation(4, 2, 0)) is none
+  })
+}
+
+test "what's on hand is what was received, less what was broken or shipped" {
+  with_shelf(() => {
+    rule = "counts_match_the_records"
+    expect_refused(rule, ["update item set on_hand = on_hand + 1 where id = 1"])
+    expect_refused(rule, ["insert into item (sku, name, on_hand) values ('NEW', 'NEW', 1)"])
+    expect_refused(rule, [
+      "insert into movement (item_id, kind, pieces, recorded_by) values (1, 'breakage', 1, 1)",
+    ])
+    expect_refused(rule, [
+      "update orders set status = 'shipped' where id = 1",
+      "update item set ordered = 0",
+    ])
+    expect_refused("movements_never_change", ["update movement set pieces = 1"])
+    expect_refused("movements_are_kept", ["delete from movement"])
+  })
+}
+
 // ## Offers
 
 test "an offer is never above what's held" {
   with_shelf(() => {
     expect refusal(["update listing set offered = held + 1"]) == invalid
   })
+}
+
+// ## Upgrading
+
+// The steps of the first release, which had no tally.
+const first_release = 13
+
+// 30 soaps were received and 3 broke. Orders for 2, 4 and 8 are open, canceled and shipped. A box
+// has no records at all.
+const old_rows: Sql = """
+  insert into account (name, role) values ('Naver', 'storefront');
+  insert into item (sku, name, on_hand, ordered) values ('SOAP', 'SOAP', 19, 2), ('BOX', 'BOX', 0, 0);
+  insert into movement (item_id, kind, pieces, recorded_by)
+    values (1, 'receipt', 30, 1), (1, 'breakage', 3, 1);
+  insert into listing (storefront_id, code, title, offered, held, revision)
+    values (2, '1+1', '1+1', 5, 8, 1);
+  insert into listing_part values (1, 1, 2);
+  insert into orders (storefront_id, reference, listing_id, quantity, oversold, status)
+    values (2, 'A', 1, 1, 0, 'open'), (2, 'B', 1, 2, 0, 'canceled'), (2, 'C', 1, 4, 0, 'shipped');
+  insert into order_part values (1, 1, 2), (2, 1, 4), (3, 1, 8)
+  """
+
+test "the tally starts from the rows that the first release left" {
+  test_db.run(main.main, Migrations.steps[..first_release], inserts: [old_rows], () => {
+    expect test_db.rows(
+      "select concat_ws(' ', tallied_on_hand, tallied_ordered) from item order by id"
+    ) == [["19 2"], ["0 0"]]
+    expect close(seller(), 1, "cancel").status() == 200
+    expect scene.record(2, "receipts", 1).status() == 200
+  })
+}
+
+test "an upgrade stops if the counts don't match the records" {
+  wrong: Sql = "update item set ordered = 3 where id = 1"
+  test_db.run(
+    main.main,
+    Migrations.steps[..first_release],
+    autostart: false,
+    inserts: [old_rows, wrong],
+    () => {
+      with db.Pool = db.new_pool() {
+        var opened = test_db.of_scene()
+        opened.migrate<Migrations>() catch e {
+          expect "{e}".contains("counts_match_the_records")
+          return
+        }
+      }
+
+      panic("the migrations ran")
+    },
+  )
 }

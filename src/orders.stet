@@ -81,12 +81,16 @@ fn load_counts(edit tx: Tx, turn: Turn, item_ids: [ItemId]) -> Counts {
 }
 
 fn save_counts(edit tx: Tx, turn: Turn, changed: Counts) {
-  for id, ordered in changed.ordered.counts {
-    tx.must_change("""
-      update {access.stock(turn)} set on_hand = {changed.on_hand.count(id)}, ordered = {ordered}
-      where id = {id}
-      """)
-  }
+  ids = changed.ordered.counts.keys()
+  (on_hand, ordered) =
+    (ids.map(id => changed.on_hand.count(id)), ids.map(id => changed.ordered.count(id)))
+  tx.execute("""
+    update {access.stock(turn)} set (on_hand, ordered) = (
+      select given.on_hand, given.ordered
+      from unnest({ids}::bigint[], {on_hand}::bigint[], {ordered}::bigint[]) given (id, on_hand, ordered)
+      where given.id = item.id)
+    where id = any({ids})
+    """)
 }
 
 // ## Reporting
@@ -94,6 +98,7 @@ fn save_counts(edit tx: Tx, turn: Turn, changed: Counts) {
 type Quantity = Int where 1 <= it <= 100_000
 data NewOrder is Json { reference: Code, listing_id: Int, quantity: Quantity }
 data UnitPart is Row { item_id: ItemId, pieces: Pieces }
+data OrderPart is Row { order_id: Int, item_id: ItemId, pieces: Int }
 
 fn report_order(storefront: Storefront, edit tx: Tx, new: NewOrder) -> http.Response {
   turn = access.take_turn(edit tx)
@@ -127,12 +132,14 @@ fn report_order(storefront: Storefront, edit tx: Tx, new: NewOrder) -> http.Resp
   var stock = load_counts(edit tx, turn, contents.keys())
   placed = stock.place(contents, new.quantity)
   save_counts(edit tx, turn, stock)
-  for item_id, count in placed.pieces.counts {
-    tx.execute("""
-      insert into {access.all_order_parts(turn)} (order_id, item_id, pieces)
-      values ({id}, {item_id}, {count})
-      """)
-  }
+  _ = tx.insert_all(
+    access.all_order_parts(turn),
+    placed.pieces.counts.map((item_id, count) => OrderPart {
+      order_id: id,
+      item_id,
+      pieces: count,
+    }),
+  )
 
   // An order within its offer takes the same pieces from the offers as from the stock, so they
   // still fit.

@@ -25,6 +25,9 @@ insert into orders (storefront_id, reference, listing_id, quantity, oversold)
   from generate_series(1, 200000) n;
 insert into order_part (order_id, item_id, pieces) select id, 1, quantity from orders;
 update orders set status = 'shipped';
+insert into movement (item_id, kind, pieces, recorded_by)
+  select id, 'receipt', on_hand, 1 from item where on_hand > 0
+  union all select 1, 'receipt', sum(quantity), 1 from orders;
 analyze item, listing, listing_part, orders, order_part;
 commit;
 insert into listing_part (listing_id, item_id, pieces)

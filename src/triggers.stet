@@ -1,0 +1,106 @@
+// The database's rules that compare a row with other rows. Each constant is a migration, so never
+// edit one that has run.
+//
+// server/db_rules could state most of these, but its own notes and locks made an order's statements
+// about three times as slow. These rely on the shelf's lock instead. A migration that reads rows
+// takes that first, since the last build may still be serving.
+//
+// now() is the same throughout a transaction, so here it picks out what that transaction wrote.
+import sql { Sql }
+
+// Fails with the code that server/db_rules uses, so the call gets a 500 and the log names the rule.
+pub const refuse: Sql = """
+  create function refuse(rule text) returns void language plpgsql as $$ begin
+    raise using errcode = '23R01', constraint = rule,
+      message = 'the transaction would break the rule ' || rule;
+  end $$
+  """
+
+// An order begins open, with exactly its listing's pieces, and is never given more.
+pub const check_new_orders: Sql = """
+  create function check_new_order() returns trigger language plpgsql as $$ begin
+    if (new.status = 'open' and new.reported_at = now()
+      and new.storefront_id = (select storefront_id from listing where id = new.listing_id)
+      and (select jsonb_object_agg(item_id, pieces) from order_part where order_id = new.id) = (
+        select jsonb_object_agg(item_id, pieces * new.quantity) from listing_part
+        where listing_id = new.listing_id)) is not true
+    then
+      perform refuse('order_copies_its_listing');
+    end if;
+    return null;
+  end $$;
+  create constraint trigger check_new_order after insert on orders deferrable initially deferred
+    for each row execute function check_new_order();
+
+  create function check_new_order_parts() returns trigger language plpgsql as $$ begin
+    perform refuse('order_parts_are_never_added') from (select distinct order_id from added) parts
+    where (select reported_at from orders where id = order_id) <> now();
+    return null;
+  end $$;
+  create trigger check_new_order_parts after insert on order_part referencing new table as added
+    for each statement execute function check_new_order_parts()
+  """
+
+// An item's `tallied_` columns are a second set of books, which only triggers write and only rules
+// read. These two have what its counts should be, going by the receipts, the breakage and the
+// orders. A rule could add those up itself, but then each order would read every earlier one that
+// shares an item with it.
+//
+// The triggers rely on the rules that records are only ever added, and that an order closes once.
+pub const tally_counts: Sql = """
+  lock table shelf in exclusive mode;
+  alter table item
+    add column tallied_on_hand bigint not null default 0,
+    add column tallied_ordered bigint not null default 0;
+
+  update item set tallied_on_hand = total.on_hand, tallied_ordered = total.ordered from (
+    select item_id, sum(on_hand) as on_hand, sum(ordered) as ordered from (
+      select item_id, case kind when 'receipt' then pieces else -pieces end, 0 from movement
+      union all
+      select item_id, -pieces * (status = 'shipped')::int, pieces * (status = 'open')::int
+      from order_part join orders on orders.id = order_id) change (item_id, on_hand, ordered)
+    group by item_id) total
+  where id = item_id;
+
+  create function tally_movements() returns trigger language plpgsql as $$ begin
+    update item set tallied_on_hand = tallied_on_hand + change.pieces from (
+      select item_id, sum(case kind when 'receipt' then pieces else -pieces end) as pieces
+      from added group by item_id) change
+    where id = item_id;
+    return null;
+  end $$;
+  create trigger tally_movements after insert on movement referencing new table as added
+    for each statement execute function tally_movements();
+
+  create function tally_order_parts() returns trigger language plpgsql as $$ begin
+    update item set tallied_ordered = tallied_ordered + change.pieces
+    from (select item_id, sum(pieces) as pieces from added group by item_id) change
+    where id = item_id;
+    return null;
+  end $$;
+  create trigger tally_order_parts after insert on order_part referencing new table as added
+    for each statement execute function tally_order_parts();
+
+  create function tally_closings() returns trigger language plpgsql as $$ begin
+    update item set tallied_on_hand = tallied_on_hand - shipped, tallied_ordered = tallied_ordered - closed
+    from (
+      select item_id, sum(pieces * (status = 'shipped')::int) as shipped, sum(pieces) as closed
+      from changed join order_part on order_id = changed.id
+      where status <> 'open' group by item_id) change
+    where id = item_id;
+    return null;
+  end $$;
+  create trigger tally_closings after update on orders referencing new table as changed
+    for each statement execute function tally_closings();
+
+  create function check_counts() returns trigger language plpgsql as $$ begin
+    perform refuse('counts_match_the_records') from item
+    where id = new.id and (on_hand, ordered) <> (tallied_on_hand, tallied_ordered);
+    return null;
+  end $$;
+  create constraint trigger check_counts after insert or update on item deferrable initially deferred
+    for each row when ((new.on_hand, new.ordered) <> (new.tallied_on_hand, new.tallied_ordered))
+    execute function check_counts();
+  select refuse('counts_match_the_records') from item
+  where (on_hand, ordered) <> (tallied_on_hand, tallied_ordered)
+  """
