@@ -133,5 +133,19 @@ pub Migrations is db.Schema {
     db_rules.on_update("movements_never_change", "movement", "false").ignorable(),
     db_rules.on_delete("movements_are_kept", "movement", "false").ignorable(),
     db.step("tally_counts", triggers.tally_counts).ignorable(),
+    db.step("check_holds", triggers.check_holds).ignorable(),
+    db_rules.on_insert("listing_begins_with_nothing", "listing", "new.held = 0").ignorable(),
+    db_rules.on_update(
+      "raise_is_held_and_numbered",
+      "listing",
+      """
+        greatest(new.offered - old.offered, 0) = greatest(new.held - old.held, 0)
+          and new.revision = old.revision + (new.offered > old.offered)::int
+        """,
+    ).ignorable(),
+    db.step(
+      "paused_offers_nothing",
+      "alter table listing add constraint paused_offers_nothing check (not is_paused or offered = 0)",
+    ).ignorable(),
   ]
 }

@@ -1,7 +1,7 @@
 // Sends the database what a faulty route might, and expects the rule that's meant for it to refuse.
 import keys
 import sql
-import server/scenarios
+import server/scenarios { kill, wait }
 import server/test_db
 import ./main
 import ./scene { add_item, add_storefronts, close, open_listing, report, seller }
@@ -141,9 +141,69 @@ test "what's on hand is what was received, less what was broken or shipped" {
 
 // ## Offers
 
-test "an offer is never above what's held" {
+test "an offer is never above what's held, and a paused listing has none" {
   with_shelf(() => {
     expect refusal(["update listing set offered = held + 1"]) == invalid
+    expect refusal(["update listing set is_paused = true"]) == invalid
+    expect refusal(["update listing set is_paused = true, offered = 0"]) is none
+  })
+}
+
+test "held stock is let go only for a confirmation or an order, and only as far as that says" {
+  with_shelf(() => {
+    expect scene.set_paused(1, true).int_at("offer.held") == 3
+
+    rule = "held_until_confirmed_or_sold"
+    expect_refused(rule, ["update listing set held = 0"])
+    expect_refused(rule, ["update listing set held = 1"])  // An earlier order was for 2.
+    expect_refused(rule, ["update listing set held = 0, confirmed_at = now()"])
+    expect_refused(rule, ["update listing set held = 1, last_displayed = 2, confirmed_at = now()"])
+    expect refusal(["update listing set last_displayed = 2, confirmed_at = now()"]) is none
+
+    // That confirmation is in the past now.
+    wait(1s)
+    expect_refused(rule, ["update listing set held = 2"])
+    expect refusal(["update listing set held = 2, last_displayed = 2, confirmed_at = now()"])
+      is none
+  })
+}
+
+test "an order for one unit doesn't let go of two" {
+  with_shelf(() => {
+    rule = "held_until_confirmed_or_sold"
+    expect_refused(rule, new_order(2, 1) + ["update listing set offered = 1, held = 1"])
+    expect_refused(rule, ["update listing set offered = 1, held = 1"] + new_order(2, 1)[..4])
+  })
+}
+
+test "a raise is newly held under a new revision, and nothing else is" {
+  with_shelf(() => {
+    expect scene.record(2, "receipts", 1).status() == 200
+    kill()  // before it offers that box
+
+    rule = "raise_is_held_and_numbered"
+    expect_refused(rule, ["update listing set offered = 4, held = 4"])
+    expect_refused(rule, ["update listing set held = 4"])
+    expect_refused(rule, ["update listing set revision = revision - 1"])
+    expect_refused(rule, [
+      "update listing set offered = 2",
+      "update listing set offered = 3, revision = revision + 1",
+    ])
+    expect_refused("listing_begins_with_nothing", [
+      "insert into listing (storefront_id, code, title, held) values (2, 'NEW', 'NEW', 1)",
+    ])
+    expect refusal(["update listing set offered = 4, held = 4, revision = revision + 1"]) is none
+  })
+}
+
+test "a listing's contents don't change while it holds stock" {
+  with_shelf(() => {
+    expect scene.set_paused(1, true).int_at("offer.held") == 3
+
+    rule = "held_contents_never_change"
+    expect_refused(rule, ["update listing_part set pieces = 1"])
+    expect_refused(rule, ["delete from listing_part where item_id = 2"])
+    expect_refused(rule, ["insert into listing_part values (1, 3, 1)"])
   })
 }
 

@@ -120,16 +120,17 @@ fn add_parts(edit tx: Tx, turn: Turn, listing_id: Int, contents: Contents) {
 // ## Changing
 
 data Settings is Json, Row { title: Name, is_paused: Bool }
+data Saved is Row { settings: Settings, offer: Offer }
 
 fn change_listing(seller: Seller, edit tx: Tx, id: Int, patch: http.Patch<Settings>) -> Listing {
   turn = access.take_turn(edit tx)
   listings = access.all_listings(turn)
-  before = error.found(tx.one<Settings>("select * from {listings} where id = {id}"))
+  Saved { settings: before, offer } =
+    error.found(tx.one<Saved>("select * from {listings} where id = {id}"))
   after = patch.applied_to(before)
+  offered = if after.is_paused { offer.paused().offered } else { offer.offered }
   tx.must_change("""
-    update {listings}
-    set title = {after.title}, is_paused = {after.is_paused},
-      offered = case when {after.is_paused} then 0 else offered end
+    update {listings} set title = {after.title}, is_paused = {after.is_paused}, offered = {offered}
     where id = {id}
     """)
   if before.is_paused and not after.is_paused { check_quota(edit tx, turn) }

@@ -35,6 +35,13 @@ pub fn Offer.sold(self, quantity: Size) -> (Offer, Size) {
   )
 }
 
+// The storefront may go on displaying the old offer, so pausing lets go of nothing.
+pub fn Offer.paused(self) -> Offer {
+  claim result.offered == 0 and result.held == @held and result.revision == @revision
+
+  @changed_to(0)
+}
+
 pub type Refusal = wrong_revision | more_than_held
 
 // The storefront has applied `revision`, and is displaying `displayed`. An earlier revision frees

@@ -104,3 +104,32 @@ pub const tally_counts: Sql = """
   select refuse('counts_match_the_records') from item
   where (on_hand, ordered) <> (tallied_on_hand, tallied_ordered)
   """
+
+// A listing lets go of held stock in two ways: down to what its storefront has just confirmed, or
+// by the units that a new order takes. It does so once in a transaction, or one order could excuse
+// two falls. Changing its contents would let go of pieces too, so that waits until nothing is held.
+pub const check_holds: Sql = """
+  create function check_release() returns trigger language plpgsql as $$ begin
+    if (new.held <= (select held from listing where id = new.id) and (
+      new.confirmed_at = now() and new.held = greatest(new.last_displayed, new.offered)
+        and new.last_displayed is not null
+      or exists (
+        select from orders
+        where reported_at = now() and status <> 'canceled' and listing_id = new.id
+          and quantity - oversold = old.held - new.held))) is not true
+    then
+      perform refuse('held_until_confirmed_or_sold');
+    end if;
+    return null;
+  end $$;
+  create constraint trigger check_release after update on listing deferrable initially deferred
+    for each row when (new.held < old.held) execute function check_release();
+
+  create function check_contents() returns trigger language plpgsql as $$ begin
+    perform refuse('held_contents_never_change') from listing
+    where id in (old.listing_id, new.listing_id) and held > 0;
+    return null;
+  end $$;
+  create trigger check_contents after insert or update or delete on listing_part
+    for each row execute function check_contents()
+  """
