@@ -112,7 +112,7 @@ pub type Items {}
 // Only the database writes the tally, which it checks the server's counts against.
 Items is tables.Shared {
   name = "item"
-  fixed = ["tallied_on_hand", "tallied_ordered"]
+  fixed = ["tallied_on_hand", "tallied_ordered", "tallied_offered", "tallied_held"]
 }
 
 pub Items is row_ids.Table {

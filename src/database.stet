@@ -147,5 +147,11 @@ pub Migrations is db.Schema {
       "paused_offers_nothing",
       "alter table listing add constraint paused_offers_nothing check (not is_paused or offered = 0)",
     ).ignorable(),
+    db.step("tally_offers", triggers.tally_offers).ignorable(),
+    db_rules.on_update(
+      "raises_fit_the_free_stock",
+      "item",
+      "new.tallied_held <= greatest(old.tallied_held, new.tallied_on_hand - new.tallied_ordered)",
+    ).ignorable(),
   ]
 }

@@ -196,6 +196,35 @@ test "a raise is newly held under a new revision, and nothing else is" {
   })
 }
 
+test "a raise has to fit in the free stock, which leaves out a cut that isn't confirmed" {
+  with_shelf(() => {
+    expect_refused("offers_fit_the_stock", [
+      "update listing set offered = 4, held = 4, revision = revision + 1",
+    ])
+
+    // Listing 2 is a box by itself. The gift is cut to nothing, but still holds the last three.
+    expect scene.set_paused(1, true).int_at("offer.held") == 3
+    expect open_listing(scene.add_account("Gmarket", "storefront"), "BOX", [(2, 1)]) == 2
+    expect_refused("raises_fit_the_free_stock", [
+      "update listing set offered = 1, held = 1, revision = 1 where id = 2",
+    ])
+  })
+}
+
+test "a loss can't be saved without cutting the offers to what's left" {
+  with_shelf(() => {
+    breakage: List<sql.Statement> = [
+      "insert into movement (item_id, kind, pieces, recorded_by) values (1, 'breakage', 17, 1)",
+      "update item set on_hand = on_hand - 17 where id = 1",
+    ]
+    expect_refused("offers_fit_the_stock", breakage)
+
+    // This order leaves the listing's offer alone.
+    expect_refused("offers_fit_the_stock", new_order(2, 1)[..4])
+    expect refusal(breakage + ["update listing set offered = 2"]) is none
+  })
+}
+
 test "a listing's contents don't change while it holds stock" {
   with_shelf(() => {
     expect scene.set_paused(1, true).int_at("offer.held") == 3
@@ -229,9 +258,11 @@ const old_rows: Sql = """
 
 test "the tally starts from the rows that the first release left" {
   test_db.run(main.main, Migrations.steps[..first_release], inserts: [old_rows], () => {
-    expect test_db.rows(
-      "select concat_ws(' ', tallied_on_hand, tallied_ordered) from item order by id"
-    ) == [["19 2"], ["0 0"]]
+    tallies = test_db.rows("""
+      select concat_ws(' ', tallied_on_hand, tallied_ordered, tallied_offered, tallied_held)
+      from item order by id
+      """)
+    expect tallies == [["19 2 10 16"], ["0 0 0 0"]]
     expect close(seller(), 1, "cancel").status() == 200
     expect scene.record(2, "receipts", 1).status() == 200
   })

@@ -133,3 +133,50 @@ pub const check_holds: Sql = """
   create trigger check_contents after insert or update or delete on listing_part
     for each row execute function check_contents()
   """
+
+// Tallies the pieces of each item that listings are offered and hold, and checks at the commit that
+// the offers fit in what no order needs. Contents only change while a listing holds nothing, so
+// that leaves the tally as it is.
+//
+// A connection keeps its first plan. The settings stop one that was made for a large division from
+// reading every listing's parts at each later order.
+pub const tally_offers: Sql = """
+  lock table shelf in exclusive mode;
+  alter table item
+    add column tallied_offered bigint not null default 0,
+    add column tallied_held bigint not null default 0;
+
+  update item set tallied_offered = total.offered, tallied_held = total.held from (
+    select item_id, sum(offered * pieces) as offered, sum(held * pieces) as held
+    from listing join listing_part on listing_id = listing.id group by item_id) total
+  where id = item_id;
+
+  create function tally_offers() returns trigger language plpgsql
+    set enable_hashjoin = off set enable_mergejoin = off set enable_seqscan = off set jit = off
+  as $$ begin
+    update item set tallied_offered = tallied_offered + offered, tallied_held = tallied_held + held
+    from (
+      select item_id, sum(offered * pieces) as offered, sum(held * pieces) as held
+      from (
+        select id, sum(offered)::bigint as offered, sum(held)::bigint as held
+        from (select id, offered, held from changed union all select id, -offered, -held from was) terms
+        group by id having sum(offered) <> 0 or sum(held) <> 0) units
+      join listing_part on listing_id = units.id group by item_id) change
+    where id = item_id;
+    return null;
+  end $$;
+  create trigger tally_offers after update on listing
+    referencing old table as was new table as changed
+    for each statement execute function tally_offers();
+
+  create function check_offers() returns trigger language plpgsql as $$ begin
+    perform refuse('offers_fit_the_stock') from item
+    where id = new.id and tallied_offered > greatest(on_hand - ordered, 0);
+    return null;
+  end $$;
+  create constraint trigger check_offers after update on item deferrable initially deferred
+    for each row when (new.tallied_offered > greatest(new.on_hand - new.ordered, 0))
+    execute function check_offers();
+  select refuse('offers_fit_the_stock') from item
+  where tallied_offered > greatest(on_hand - ordered, 0)
+  """
