@@ -67,7 +67,7 @@ fn divide(edit tx: Tx, turn: Turn) {
   save_offers(edit tx, turn, changed)
 }
 
-// `listings` is in order of id.
+// `listings` is in order of id, so the oldest wins a tie.
 pub data Shelf { listings: List<Listing>, available: Stock }
 
 data ListingRow is Row {
@@ -109,19 +109,39 @@ pub fn load(edit tx: Tx, survey: Survey) -> Shelf {
   Shelf { listings, available: Stock { counts: Map.of(available, item => (item.id, item.pieces)) } }
 }
 
-// width_bucket finds a row's place in `ids` by binary search, so `changed` has to be in order of
-// id.
 fn save_offers(edit tx: Tx, turn: Turn, changed: [Listing]) {
   if changed.is_empty() { return }
 
-  ids = changed.map(listing => listing.id)
-  offered = changed.map(listing => listing.offer.offered)
-  held = changed.map(listing => listing.offer.held)
-  revisions = changed.map(listing => listing.offer.revision)
+  Columns { ids, offered, held, revisions } = columns_of(changed)
   tx.execute("""
     update {access.all_listings(turn)} set (offered, held, revision) = (
       select ({offered}::bigint[])[place], ({held}::bigint[])[place], ({revisions}::bigint[])[place]
       from (select width_bucket(listing.id, {ids}::bigint[]) as place) found)
     where id = any({ids})
     """)
+}
+
+data Columns { ids: List<Int>, offered: List<Size>, held: List<Size>, revisions: List<Size> }
+
+spec fn Columns.has_at(self, at: Int, listing: Listing) -> Bool {
+  @ids.get(at) == some(listing.id)
+    and @offered.get(at) == some(listing.offer.offered)
+    and @held.get(at) == some(listing.offer.held)
+    and @revisions.get(at) == some(listing.offer.revision)
+}
+
+fn columns_of(listings: [Listing]) -> Columns {
+  // width_bucket finds a row's place in `ids` by binary search.
+  claim result.ids.is_sorted() and result.ids.size == listings.size
+  claim every listing in listings {
+    any at in 0..listings.size { result.has_at(at, listing) }
+  }
+
+  rows = listings.map(listing => (listing.id, listing.offer)).sorted_by(((id, _)) => id)
+  Columns {
+    ids: rows.map(((id, _)) => id),
+    offered: rows.map(((_, offer)) => offer.offered),
+    held: rows.map(((_, offer)) => offer.held),
+    revisions: rows.map(((_, offer)) => offer.revision),
+  }
 }
