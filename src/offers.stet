@@ -1,4 +1,6 @@
 // The rules for what a listing may advertise, and for how much stock is held for it.
+part proofs/offers
+
 import json { Json }
 import sql { Row }
 import ./pieces { Contents, ItemId, Stock }
@@ -79,8 +81,14 @@ spec fn follows(before: Listing, after: Listing) -> Bool {
     and after.offer.revision == before.offer.revision + min(raised_by, 1)
 }
 
+// The pieces of an item that the first `count` listings take, if each has its `units`.
+spec fn pieces_for(listings: [Listing], units: [Int], count: Int, item: ItemId) -> Int {
+  range_list(0, min(count, listings.size))
+    .sum(at => (units.get(at) else 0) * pieces_in(listings[at], item))
+}
+
 // Returns the listings with their new offers. `available` is the stock on the shelf that no open
-// order needs. `wanted_units` only proposes, so the claims hold however it divides the stock.
+// order needs. The loop tests each offer against the stock, so no way of dividing it can oversell.
 pub fn revise(listings: [Listing], available: Stock) -> List<Listing> {
   claim result.size == listings.size
   claim every at in 0..listings.size { follows(listings[at], result[at]) }
@@ -99,8 +107,33 @@ pub fn revise(listings: [Listing], available: Stock) -> List<Listing> {
     offered_pieces(result, item) <= max(available.count(item), 0)
   }
 
+  // No offer is above its fair share, or is cut below it.
+  claim every at, share in fair_shares(listings, available) {
+    min(listings[at].offer.offered, share) <= result[at].offer.offered <= share
+  }
+
+  // An offer reaches its share, unless it awaits confirmation or one of its items has too few free.
+  claim every at, share in fair_shares(listings, available) {
+    result[at].offer.offered == share
+      or listings[at].offer.held > listings[at].offer.offered
+      or any item, pieces in listings[at].contents {
+        available.count(item) - held_pieces(result, item) < pieces
+      }
+  }
+
+  // No stock is stuck. Unless a cut awaits confirmation, no listing on sale could have another
+  // unit.
+  claim if every listing in result { listing.offer.held == listing.offer.offered } {
+    every listing in result {
+      listing.is_paused or any item, pieces in listing.contents {
+        available.count(item) - offered_pieces(result, item) < pieces
+      }
+    }
+  }
+
   var free = free_stock(listings, available), unoffered = copy available
-  wanted = wanted_units(listings, available, free)
+  fair = fair_shares(listings, available)
+  raises = raises_toward(listings, fair, free)
   var revised = List<Listing>()
   for at, listing in listings {
     invariant revised.size == at
@@ -121,12 +154,57 @@ pub fn revise(listings: [Listing], available: Stock) -> List<Listing> {
         and unoffered.count(item) >= min(available.count(item), 0)
     }
 
-    units = unoffered.units_of(listing.contents, if listing.is_paused { 0 } else { wanted[at] })
+    invariant every done in 0..at {
+      revised[done].offer.offered == min(fair[done], listings[done].offer.offered + raises[done])
+    }
+
+    invariant every item: ItemId {
+      offered_pieces(revised, item) <= pieces_for(listings, fair, at, item)
+        and held_pieces(revised, item) - held_pieces(listings[..at], item)
+          == pieces_for(listings, raises, at, item)
+    }
+
+    wanted = min(fair[at], listing.offer.offered + raises[at])
+    prove every item: ItemId {
+      pieces_for(listings, fair, at + 1, item)
+          == pieces_for(listings, fair, at, item) + fair[at] * pieces_in(listing, item)
+        and pieces_for(listings, fair, at + 1, item)
+          <= pieces_for(listings, fair, listings.size, item)
+        and pieces_for(listings, fair, at, item) >= 0
+    } by {
+      one_more(listings, fair, at, item)
+    }
+
+    prove every item: ItemId {
+      pieces_for(listings, raises, at + 1, item)
+          == pieces_for(listings, raises, at, item) + raises[at] * pieces_in(listing, item)
+        and pieces_for(listings, raises, at + 1, item)
+          <= pieces_for(listings, raises, listings.size, item)
+        and pieces_for(listings, raises, at, item) >= 0
+    } by {
+      one_more(listings, raises, at, item)
+    }
+
+    prove every item, pieces in listing.contents {
+      fair[at] == 0 or fair[at] * pieces <= unoffered.count(item)
+    }
+
+    prove every item, pieces in listing.contents {
+      raises[at] == 0 or raises[at] * pieces <= free.count(item)
+    }
+
+    units = unoffered.units_of(listing.contents, if listing.is_paused { 0 } else { wanted })
+    prove units == wanted
     raised_by = free.units_of(listing.contents, units - listing.offer.offered)
+    prove raised_by == raises[at]
     offer = listing.offer.changed_to(min(units, listing.offer.offered + raised_by))
     prove every item: ItemId {
       offer.held * pieces_in(listing, item)
         == listing.offer.held * pieces_in(listing, item) + raised_by * pieces_in(listing, item)
+    }
+
+    prove every item: ItemId {
+      offer.offered * pieces_in(listing, item) <= fair[at] * pieces_in(listing, item)
     }
 
     free.set_aside(listing.contents, raised_by)
@@ -134,6 +212,7 @@ pub fn revise(listings: [Listing], available: Stock) -> List<Listing> {
     revised.push(Listing { ..listing, offer })
   }
 
+  proof nothing_is_stuck(listings, revised, available, fair)
   revised
 }
 
@@ -149,19 +228,66 @@ fn free_stock(listings: [Listing], available: Stock) -> Stock {
   free
 }
 
-// A listing above its fair share is cut to it. Those below theirs divide what's free, which may not
-// be enough until other storefronts confirm their cuts.
-fn wanted_units(listings: [Listing], available: Stock, free: Stock) -> List<Int> {
-  fair = shares.divide(
-    available,
-    listings.map(listing => listing.demand(if listing.is_paused { 0 } else { Int.max_value() })),
-  )
-  raises = shares.divide(free, List.filled_by(listings.size, at => {
-    offer = listings[at].offer
-    listings[at].demand(if offer.may_rise() { max(fair[at] - offer.offered, 0) } else { 0 })
-  }))
+// What each listing would be offered if no storefront had to confirm anything.
+fn fair_shares(listings: [Listing], available: Stock) -> List<Int> {
+  claim uses_up(listings, available, result)
 
-  List.filled_by(listings.size, at => min(fair[at], listings[at].offer.offered + raises[at]))
+  divide_among(listings, available, listings.map(listing => if listing.is_paused {
+    0
+  } else {
+    Int.max_value()
+  }))
+}
+
+// The shares fit in the stock, and leave too little for any listing on sale to have another unit.
+spec fn uses_up(listings: [Listing], available: Stock, fair: [Int]) -> Bool {
+  fair.size == listings.size
+    and every item: ItemId {
+      pieces_for(listings, fair, listings.size, item) <= max(available.count(item), 0)
+    }
+    and every at, listing in listings {
+      if listing.is_paused {
+        fair[at] == 0
+      } else {
+        fair[at] >= 0
+          and (fair[at] == Int.max_value() or any item, pieces in listing.contents {
+            available.count(item) - pieces_for(listings, fair, listings.size, item) < pieces
+          })
+      }
+    }
+}
+
+// Listings below their share divide what's free, which may not be enough until other storefronts
+// confirm their cuts.
+fn raises_toward(listings: [Listing], fair: [Int], free: Stock) -> List<Int> {
+  divide_among(listings, free, List.filled_by(listings.size, at => {
+    offer = listings[at].offer
+    if offer.may_rise() { max(fair[at] - offer.offered, 0) } else { 0 }
+  }))
+}
+
+// Gives each listing up to its `most`.
+fn divide_among(listings: [Listing], stock: Stock, most: [Int]) -> List<Int> {
+  require most.size == listings.size
+  claim result.size == listings.size
+  claim every at, units in result { 0 <= units <= max(most[at], 0) }
+  claim every item: ItemId {
+    pieces_for(listings, result, listings.size, item) <= max(stock.count(item), 0)
+  }
+
+  claim every at, listing in listings {
+    result[at] >= most[at] or any item, pieces in listing.contents {
+      stock.count(item) - pieces_for(listings, result, listings.size, item) < pieces
+    }
+  }
+
+  demands = List.filled_by(listings.size, at => listings[at].demand(most[at]))
+  units = shares.divide(stock, demands)
+  prove every item: ItemId {
+    shares.pieces_for(demands, units, item) == pieces_for(listings, units, listings.size, item)
+  }
+
+  units
 }
 
 pub fn Listing.demand(self, most: Int) -> Demand {

@@ -15,6 +15,7 @@ pub fn Stock.count(self, item: ItemId) -> Int { @counts.get(item) else 0 }
 pub fn Stock.units_of(self, contents: Contents, most: Int) -> Size {
   claim result <= max(most, 0)
   claim every item, pieces in contents { result == 0 or result * pieces <= @count(item) }
+  claim result >= most or any item, pieces in contents { (result + 1) * pieces > @count(item) }
 
   var units = most
   for item, pieces in contents { units = min(units, @count(item) / pieces) }

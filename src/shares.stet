@@ -7,19 +7,55 @@ pub data Demand { contents: read Contents, sales: Size, most: Int }
 // The extra one lets listings with no sales share what they have in common.
 fn Demand.weight(self) -> Int { @sales + 1 }
 
-// Returns each demand's units. No demand that's below its `most` could be given another.
+// The pieces of an item that the demands take, if each has its `units`.
+pub spec fn pieces_for(demands: [Demand], units: [Int], item: ItemId) -> Int {
+  range_list(0, demands.size)
+    .sum(at => (units.get(at) else 0) * (demands[at].contents.get(item) else 0))
+}
+
+// Returns each demand's units.
 //
 // Each round first gives one unit to every listing that can have one, best sellers first, since a
 // listing with none can't earn any sales. It then divides the rest by weight. Later rounds hand out
 // what rounding and `most` left over.
 pub fn divide(stock: Stock, demands: [Demand]) -> List<Int> {
+  claim result.size == demands.size
+  claim every at, units in result { 0 <= units <= max(demands[at].most, 0) }
+  claim every item: ItemId {
+    pieces_for(demands, result, item) <= max(stock.count(item), 0)
+  }
+
+  // No demand that's below its `most` could be given another unit.
+  claim every at, demand in demands {
+    result[at] >= demand.most or any item, pieces in demand.contents {
+      stock.count(item) - pieces_for(demands, result, item) < pieces
+    }
+  }
+
   var division = Division { left: stock, units: List.filled(demands.size, 0) }
   var open = List.filled_by(demands.size, at => at).sorted_by(at => -demands[at].sales)
   while not open.is_empty() {
-    for at in open { division.give(demands, at, 1) }
+    invariant division.adds_up(stock, demands)
+    invariant every at in open { 0 <= at < demands.size }
+    invariant every at in 0..demands.size { open.has(at) or division.is_done(demands, at) }
+
+    for at in open {
+      invariant division.adds_up(stock, demands)
+      invariant every other in 0..demands.size {
+        open.has(other) or division.is_done(demands, other)
+      }
+
+      division.give(demands, at, 1)
+    }
+
     open.retain(at => division.room(demands, at, 1) > 0)
 
     for index, share in fill(division.left, open.map(at => demands[at])) {
+      invariant division.adds_up(stock, demands)
+      invariant every other in 0..demands.size {
+        open.has(other) or division.is_done(demands, other)
+      }
+
       division.give(demands, open[index], share.units)
     }
 
@@ -31,15 +67,68 @@ pub fn divide(stock: Stock, demands: [Demand]) -> List<Int> {
 
 type Division { left: Stock, units: List<Int> }
 
+// What's given and what's left make up the stock, and nothing was given that wasn't there.
+spec fn Division.adds_up(self, stock: Stock, demands: [Demand]) -> Bool {
+  @units.size == demands.size
+    and every at, units in @units { 0 <= units <= max(demands[at].most, 0) }
+    and every item: ItemId {
+      @left.count(item) == stock.count(item) - pieces_for(demands, @units, item)
+        and @left.count(item) >= min(stock.count(item), 0)
+    }
+}
+
+// The demand has all that it wants, or one of its items has run out.
+spec fn Division.is_done(self, demands: [Demand], at: Int) -> Bool {
+  0 <= at < min(demands.size, @units.size)
+    and (@units[at] >= demands[at].most
+      or any item, pieces in demands[at].contents { @left.count(item) < pieces })
+}
+
 // How many of `units` more a demand can be given.
 fn Division.room(self, demands: [Demand], at: Int, units: Int) -> Int {
   @left.units_of(demands[at].contents, min(units, demands[at].most - @units[at]))
 }
 
 fn Division.give(edit self, demands: [Demand], at: Int, units: Int) {
+  claim every stock: Stock {
+    if (old self).adds_up(stock, demands) { @adds_up(stock, demands) }
+  }
+
+  claim every other: Int {
+    if (old self).is_done(demands, other) { @is_done(demands, other) }
+  }
+
   given = @room(demands, at, units)
   @left.set_aside(demands[at].contents, given)
+  spec before = @units
   @units[at] += given
+  prove every item: ItemId {
+    pieces_for(demands, @units, item)
+      == pieces_for(demands, before, item) + given * (demands[at].contents.get(item) else 0)
+  } by {
+    pieces_after_giving(demands, before, @units, at, given, item)
+  }
+}
+
+proof fn pieces_after_giving(
+  demands: [Demand],
+  before: [Int],
+  after: [Int],
+  at: Int,
+  given: Int,
+  item: ItemId,
+) {
+  require 0 <= at < min(demands.size, before.size),
+    after == before.with_item_at(at, before[at] + given)
+  claim pieces_for(demands, after, item)
+    == pieces_for(demands, before, item) + given * (demands[at].contents.get(item) else 0)
+
+  sum_differs_at(
+    range_list(0, demands.size),
+    at,
+    other => (before.get(other) else 0) * (demands[other].contents.get(item) else 0),
+    other => (after.get(other) else 0) * (demands[other].contents.get(item) else 0),
+  )
 }
 
 // `limited_by` is the listing's item that ran out first, or several if they ran out together.

@@ -134,3 +134,21 @@ test "fill agrees with a plain version" (counts: [Count; 4], drawn: List<Drawn>)
   expect shares.map(share => Share { units: share.units, limited_by: share.limited_by.sorted() })
     == plain_fill(counts, listings)
 }
+
+test "no listing has a second unit before each has had its chance at one, best sellers first" (
+  counts: [Count; 4],
+  drawn: List<Drawn>,
+) {
+  listings = drawn.map(each => each.listing())
+  given = divide(stock_of(counts), demands_of(listings))
+
+  var left = counts.map(count => Int(count))
+  for at in List.filled_by(listings.size, at => at).sorted_by(at => (-listings[at].sales, at)) {
+    has_one =
+      listings[at].most > 0 and listings[at].contents.all((item, count) => count <= left[item])
+    expect (given[at] > 0) == has_one
+    if has_one {
+      for item, count in listings[at].contents { left[item] -= count }
+    }
+  }
+}
