@@ -132,6 +132,7 @@ pub fn revise(listings: [Listing], available: Stock) -> List<Listing> {
   }
 
   var free = free_stock(listings, available), unoffered = copy available
+  spec free_at_first = free
   fair = fair_shares(listings, available)
   raises = raises_toward(listings, fair, free)
   var revised = List<Listing>()
@@ -164,47 +165,20 @@ pub fn revise(listings: [Listing], available: Stock) -> List<Listing> {
           == pieces_for(listings, raises, at, item)
     }
 
+    // The shares and the raises fit as a whole, so neither test against the stock takes any away.
+    proof next_one_fits(listings, fair, at, available, unoffered)
+    proof next_one_fits(listings, raises, at, free_at_first, free)
+
     wanted = min(fair[at], listing.offer.offered + raises[at])
-    prove every item: ItemId {
-      pieces_for(listings, fair, at + 1, item)
-          == pieces_for(listings, fair, at, item) + fair[at] * pieces_in(listing, item)
-        and pieces_for(listings, fair, at + 1, item)
-          <= pieces_for(listings, fair, listings.size, item)
-        and pieces_for(listings, fair, at, item) >= 0
-    } by {
-      one_more(listings, fair, at, item)
-    }
-
-    prove every item: ItemId {
-      pieces_for(listings, raises, at + 1, item)
-          == pieces_for(listings, raises, at, item) + raises[at] * pieces_in(listing, item)
-        and pieces_for(listings, raises, at + 1, item)
-          <= pieces_for(listings, raises, listings.size, item)
-        and pieces_for(listings, raises, at, item) >= 0
-    } by {
-      one_more(listings, raises, at, item)
-    }
-
-    prove every item, pieces in listing.contents {
-      fair[at] == 0 or fair[at] * pieces <= unoffered.count(item)
-    }
-
-    prove every item, pieces in listing.contents {
-      raises[at] == 0 or raises[at] * pieces <= free.count(item)
-    }
-
     units = unoffered.units_of(listing.contents, if listing.is_paused { 0 } else { wanted })
     prove units == wanted
     raised_by = free.units_of(listing.contents, units - listing.offer.offered)
     prove raised_by == raises[at]
     offer = listing.offer.changed_to(min(units, listing.offer.offered + raised_by))
     prove every item: ItemId {
-      offer.held * pieces_in(listing, item)
-        == listing.offer.held * pieces_in(listing, item) + raised_by * pieces_in(listing, item)
-    }
-
-    prove every item: ItemId {
-      offer.offered * pieces_in(listing, item) <= fair[at] * pieces_in(listing, item)
+      pieces = pieces_in(listing, item)
+      offer.held * pieces == listing.offer.held * pieces + raised_by * pieces
+        and offer.offered * pieces <= fair[at] * pieces
     }
 
     free.set_aside(listing.contents, raised_by)

@@ -1,4 +1,6 @@
 // Divides stock among listings in proportion to their recent sales.
+part proofs/shares
+
 import ./pieces { Contents, ItemId, Stock }
 
 // A listing that wants up to `most` units, and has recently sold `sales`.
@@ -108,27 +110,6 @@ fn Division.give(edit self, demands: [Demand], at: Int, units: Int) {
   } by {
     pieces_after_giving(demands, before, @units, at, given, item)
   }
-}
-
-proof fn pieces_after_giving(
-  demands: [Demand],
-  before: [Int],
-  after: [Int],
-  at: Int,
-  given: Int,
-  item: ItemId,
-) {
-  require 0 <= at < min(demands.size, before.size),
-    after == before.with_item_at(at, before[at] + given)
-  claim pieces_for(demands, after, item)
-    == pieces_for(demands, before, item) + given * (demands[at].contents.get(item) else 0)
-
-  sum_differs_at(
-    range_list(0, demands.size),
-    at,
-    other => (before.get(other) else 0) * (demands[other].contents.get(item) else 0),
-    other => (after.get(other) else 0) * (demands[other].contents.get(item) else 0),
-  )
 }
 
 // `limited_by` is the listing's item that ran out first, or several if they ran out together.

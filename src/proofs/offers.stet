@@ -10,6 +10,28 @@ proof fn one_more(listings: [Listing], units: [Int], at: Int, item: ItemId) {
     <= pieces_for(listings, units, listings.size, item)
 }
 
+// If all of the `units` fit in `stock`, a listing's own fit in what the earlier ones have `left`.
+proof fn next_one_fits(listings: [Listing], units: [Int], at: Int, stock: Stock, left: Stock) {
+  require units.size == listings.size, 0 <= at < listings.size, every each in units { each >= 0 }
+  require every item: ItemId {
+    pieces_for(listings, units, listings.size, item) <= max(stock.count(item), 0)
+      and left.count(item) >= stock.count(item) - pieces_for(listings, units, at, item)
+  }
+
+  claim every item: ItemId {
+    pieces_for(listings, units, at + 1, item)
+      == pieces_for(listings, units, at, item) + units[at] * pieces_in(listings[at], item)
+  } by {
+    one_more(listings, units, at, item)
+  }
+
+  claim every item, pieces in listings[at].contents {
+    units[at] == 0 or units[at] * pieces <= left.count(item)
+  } by {
+    one_more(listings, units, at, item)
+  }
+}
+
 // If no offer is above its share, the offers leave at least the pieces that any one of them lacks.
 proof fn shortfall_is_left(
   listings: [Listing],
@@ -52,7 +74,6 @@ proof fn nothing_is_stuck(listings: [Listing], revised: [Listing], available: St
   }
 
   if every listing in revised { listing.offer.held == listing.offer.offered } {
-    prove every item: ItemId { held_pieces(revised, item) == offered_pieces(revised, item) }
     prove every item: ItemId { offered_pieces(revised, item) >= 0 }
     prove every at in 0..listings.size { revised[at].offer.offered == fair[at] } by {
       prove every item, pieces in listings[at].contents {
