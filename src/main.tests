@@ -216,6 +216,23 @@ test "a confirmation frees nothing if it's late, too high, or someone else's" {
   })
 }
 
+test "a sale that's counted in a confirmation keeps its stock until it's reported" {
+  with_server(() => {
+    (naver, coupang) = add_storefronts()
+    soap = add_item("SOAP", 20)
+    first = open_listing(naver, "SINGLE", [(soap, 1)])
+    second = open_listing(coupang, "SINGLE", [(soap, 1)])
+
+    // Naver has sold 14 of its 20 when it sees the cut to 10, so it displays none.
+    expect confirm(naver, first, 14).int_at("offer.held") == 14
+    wait_for_division()
+    expect offered([first, second]) == [10, 6]
+    expect report(naver, "N-1", first, 14).int_at("oversold") == 0
+    expect report(coupang, "C-1", second, 6).int_at("oversold") == 0
+    expect item_count(soap, "free") == 0
+  })
+}
+
 // ## Changing a listing
 
 test "a paused listing is offered nothing at once, and gives up its stock when it confirms" {
@@ -472,15 +489,18 @@ test "the seller sees which shared item limits the most listings" {
 
 // ## The whole service
 
-test "slow storefronts never have more on display than is held for them" {
+test "slow storefronts never have more on display or unreported than is held for them" {
   set_time_limit(5m)
   seed = u64(each(1, 2, 3, 4))
   with_server(() => {
     var played = market.open(seed)
-    for _ in 0..3 {
+    for _ in 0..6 {
       for _ in 0..70 { played.step() }
       played.settle()
+      played.restock()
     }
+
+    expect played.reached == Set.of(market.Rarity.all)
   })
 }
 
