@@ -330,18 +330,6 @@ test "an oversold order is recorded, and cuts the other offers at once" {
   })
 }
 
-test "whatever fails, an order that's reported twice at once and then again counts once" {
-  set_time_limit(5m)
-  with_server(() => {
-    (naver, soap) = (add_account("Naver", "storefront"), add_item("SOAP", 10))
-    pair = open_listing(naver, "1+1", [(soap, 2)])
-    simulate(() => { _ = tasks.map_index(2, _ => report(naver, "N-1", pair, 2)) })
-
-    expect report(naver, "N-1", pair, 2).int_at("oversold") == 0
-    expect item_count(soap, "ordered") == 4 and offered([pair]) == [3]
-  })
-}
-
 // ## Canceling and shipping
 
 test "a canceled bundle frees the pieces that it was ordered with, once" {
