@@ -150,6 +150,18 @@ test "singles, two-for-ones and bundles share a receipt" {
   })
 }
 
+test "the last piece goes to the oldest listing, even if it was changed last" {
+  with_server(() => {
+    (naver, soap) = (add_account("Naver", "storefront"), add_item("SOAP", 0))
+    listings = ["A", "B", "C"].map(code => add_listing(naver, code, [(soap, 1)]))
+    expect seller().patch("/listings/{listings[0]}", `{"title":"비누"}`).status() == 200
+    expect put_contents(listings[0], [(soap, 1)]).status() == 200
+    _ = record(soap, "receipts", 1)
+    wait_for_division()
+    expect offered(listings) == [1, 0, 0]
+  })
+}
+
 test "breakage cuts the offers at once, and the shortage shows until they're confirmed" {
   with_server(() => {
     (naver, coupang) = add_storefronts()
