@@ -12,6 +12,9 @@ SPEC.md is a short brief, so these were decided here. The owner may want them ot
   and its storefront has confirmed zero. Otherwise an order could be for either version.
 - **When do ordered pieces leave the shelf?** The brief has no such step, so the warehouse marks an
   order as shipped. After that it can't be canceled, and a return is a receipt.
+- **May a storefront tell how busy the others are?** It can. Listings and orders are numbered in one
+  sequence for all of them, and its own offers move with their sales. Rule 6 is taken to be about
+  what's in their listings and orders.
 
 ## Rules that must always hold
 1. I never newly advertise what I don't have: raised offers, broken down into their pieces, fit in
@@ -22,6 +25,8 @@ SPEC.md is a short brief, so these were decided here. The owner may want them ot
 4. An order counts once, however often it's reported, and its pieces leave the shelf once.
 5. After breakage or an oversold order, my offers are cut at once to what's left.
 6. A storefront never sees or changes another's listings or orders.
+7. What's on hand is what was received, less what was broken or shipped. What's ordered is the pieces
+   of the open orders.
 
 ## Other rules
 - Offers follow a change within about a second, and follow aging sales within an hour. Pausing a
@@ -45,3 +50,5 @@ SPEC.md is a short brief, so these were decided here. The owner may want them ot
   matters. Names, titles and notes have up to 200 characters in any language.
 - Nothing is deleted. To retire a listing, pause it. It counts toward the 20,000 until it holds
   nothing.
+- A database from the first release is checked as it's upgraded. If its counts don't match its
+  records, or its offers don't fit its stock, the server doesn't start until they're corrected.

@@ -78,17 +78,52 @@ holds up to a billion of an item, and an order has up to 100,000 units.
 - A division's raises, broken down into pieces, fit in the stock that was free.
 - After a division, all of the offers together fit in the stock that no order needs, and a paused
   listing is offered nothing.
-- A division never lets go of held stock, and every raise has a new revision.
+- A division never lets go of held stock, and every raise has a new revision. Pausing lets go of
+  none either.
+- A division hands the stock out. Its shares leave too little for any listing on sale to have another
+  unit. No offer is cut below its share, and each reaches it unless the listing awaits confirmation
+  or one of its items has too few free. If nothing awaits confirmation afterward, no listing on sale
+  could be offered another unit. That the shares follow sales is only tested.
 - A confirmation is accepted exactly when it has the current revision and is no more than what's
   held. It leaves held the larger of what's displayed and what's offered.
 - An order lets go of no more held units than it takes.
 
-**Checked by the database on every write:** an offer is never above what's held, no count of pieces
-on hand is negative, a storefront's reference names one order, an order is closed once, and its
-pieces are never rewritten or deleted.
+**Proved,** of the functions that work out an order's pieces (src/counts.stet):
+- An order sets aside its quantity times each of its listing's pieces, and keeps that list.
+- Canceling an open order frees exactly those pieces, whatever has been ordered since. Canceling it
+  again frees nothing, and only a shipped order can't be canceled.
+- An open order ships exactly when all of its pieces are on hand. They leave the shelf once, and
+  what's left for listings stays the same.
 
-**Only tested:** that stock is handed out at all, and in proportion to sales; the bottleneck ranking;
-that a cancellation frees exactly its order's pieces; that a division follows each change that needs
-one; loading, saving and locking; and who may call what. The tests include slow storefronts played
-against separate books, crashes during an order, two copies of the server selling out one shelf, and
-the largest shelf that the limits allow.
+The proofs stop at those functions, and are about calls that return. They don't show that a route
+passes the right rows or saves the answer, or that a division ends. Of saving, it's proved only that
+a division's offers are put in order of id, each beside its own id, as the statement needs.
+
+**Checked by the database, on every write by any route or job.** These aren't proved. A change that
+breaks one is rolled back, and src/database.tests sends such changes.
+- An item's `on_hand` is its receipts less its breakage and shipments, and its `ordered` is the
+  pieces of its open orders. So a cancellation that frees any other pieces is refused.
+- A new order has exactly its listing's pieces, and they never change. It's closed once, and nothing
+  else about it changes. Receipts and breakage are never rewritten.
+- A raise is newly held, under a new revision. The pieces that listings hold of an item rise only
+  within its free stock.
+- All of the offers together fit in the stock that no order needs. An offer is never above what's
+  held, and a paused listing has none.
+- What a listing holds falls only with a confirmation or an order in the same transaction, and only
+  as far as that says. Its contents don't change while it holds anything.
+- No count of pieces on hand is negative, and a storefront's reference names one order.
+
+Those checks count on each writer taking the shelf's lock. They can't tell who sent a confirmation,
+or for which revision. And nothing here can tell whether a storefront has counted its unreported
+sales, or displays what it confirms.
+
+**Only tested:** that shares are in proportion to recent sales, after one unit each; the bottleneck
+ranking; that a division follows each change that needs one; that the routes accept valid requests,
+and reply with what was saved; loading and locking; who may call what; and that a storefront can't
+learn another's codes, titles or references. The tests include:
+- Slow storefronts, played against separate books. They report sales late, lose replies, and
+  sometimes oversell.
+- Each single fault that the simulator has during an order and during a cancellation, under
+  `stet test --thorough`.
+- Generated runs of requests, none of which may trip one of the database's checks.
+- Two copies of the server selling out one shelf, and the largest shelf that the limits allow.

@@ -2,15 +2,18 @@
 // stock. shares.stet divides the stock, offers.stet has the rules for changing an offer, and
 // division.stet applies both to the database.
 //
-// What enforces each of the rules in NOTES.md:
-// 1. Raises fit in the free stock: the claims of offers.revise, which makes every raise.
-// 2. Stock moves only after a confirmation: the claims in offers.stet, since only a confirmation or
-//    a listing's own order lowers what it holds.
-// 3. A cancellation frees its order's pieces: the claims in counts.stet. It reads them from
-//    order_part, which the database never lets change, and a rule lets an order close only once.
-// 4. An order counts once: a unique key on its reference, and that same rule.
-// 5. A loss cuts the offers at once: division.after_loss, in the same transaction.
-// 6. Storefronts are kept apart: access.stet, and a test that tries each route.
+// What enforces each of the rules in NOTES.md. Claims cover what's worked out, and the database's
+// rules, in database.stet and triggers.stet, cover what's saved.
+// 1. Raises fit in the free stock: the claims of offers.revise, and raises_fit_the_free_stock.
+// 2. Stock moves only after a confirmation: the claims in offers.stet, held_until_confirmed_or_sold
+//    and held_contents_never_change.
+// 3. A cancellation frees its order's pieces: the claims in counts.stet, counts_match_the_records,
+//    and the rules that an order's parts are its listing's and never change.
+// 4. An order counts once: a unique key on its reference, order_closes_once, and the claims of
+//    Counts.ship.
+// 5. A loss cuts the offers at once: division.after_loss, and offers_fit_the_stock.
+// 6. Storefronts are kept apart: access.stet, and tests that try each route.
+// 7. The counts follow the records: counts_match_the_records.
 
 import cores
 import keys
