@@ -33,6 +33,14 @@ test "only the seller hands out tokens, and a new token ends the last one" {
   })
 }
 
+test "the first account gets no token, since one couldn't end ADMIN_TOKEN" {
+  with_server(() => {
+    refusal = seller().post("/accounts/1/token", "")
+    expect refusal.status() == 409 and refusal.text_at("code") == "token_is_a_setting"
+    expect seller().get("/accounts").status() == 200
+  })
+}
+
 test "an item has a SKU of its own, and a name in any language" {
   with_server(() => {
     body = `{"sku":"SOAP-1","name":"쌀겨 비누"}`
