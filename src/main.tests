@@ -4,7 +4,7 @@ import tasks
 import server/access_test { Customer }
 import server/db { Schema }
 import server/request_search
-import server/scenarios { anonymous, becomes_true, day, kill, start, wait }
+import server/scenarios { TestClient, anonymous, becomes_true, day, kill, start, wait }
 import server/test_db
 import server/two_worlds
 import ./market
@@ -38,6 +38,29 @@ test "the first account gets no token, since one couldn't end ADMIN_TOKEN" {
     refusal = seller().post("/accounts/1/token", "")
     expect refusal.status() == 409 and refusal.text_at("code") == "token_is_a_setting"
     expect seller().get("/accounts").status() == 200
+  })
+}
+
+type AccountAt = Int where 0 <= it <= 3
+
+test "however tokens are replaced, each account has just one that works" (
+  replaced: [AccountAt; 5],
+) {
+  with_server(() => {
+    var accounts = [scene.Account { id: 1, client: seller() }]
+      + Role.all.map(role => add_account(role.name, role.name))
+    var ended = List<TestClient>()
+    for at in replaced {
+      reply = accounts[0].client.post("/accounts/{accounts[at].id}/token", "")
+      expect reply.status() == 201 or at == 0
+      if reply.status() == 201 {
+        client = scene.with_token("holder {ended.size}", reply.text_at("token"))
+        ended.push(replace(edit accounts[at].client, client))
+      }
+    }
+
+    for account in accounts { expect account.client.get("/listings").status() == 200 }
+    for client in ended { expect client.get("/listings").status() == 401 }
   })
 }
 
