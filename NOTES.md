@@ -48,6 +48,8 @@ SPEC.md is a short brief, so these were decided here. The owner may want them ot
 - The bottlenecks leave out paused listings, and items that only one listing on sale contains.
 - SKUs, listing codes and order references are 1 to 100 ASCII characters with no spaces, and case
   matters. Names, titles and notes have up to 200 characters in any language.
+- Account 1 is the seller's, and only `ADMIN_TOKEN` opens it. Asking for its token gets a 409. To end
+  that token, change the setting and restart each copy of the server.
 - Nothing is deleted. To retire a listing, pause it. It counts toward the 20,000 until it holds
   nothing.
 - A database from the first release is checked as it's upgraded. If its counts don't match its

@@ -50,7 +50,7 @@ its own listings and orders.
 | Route | Who | Body or filters |
 |-|-|-|
 | `POST /accounts`, `GET /accounts` | seller | `name`, `role` (`storefront`, `warehouse` or `seller`) |
-| `POST /accounts/:id/token` | seller | Returns a new token, and ends the last |
+| `POST /accounts/:id/token` | seller | Returns a new token, and ends the last. Account 1's is always `ADMIN_TOKEN` |
 | `POST /items` | seller | `sku`, `name` |
 | `GET /items`, `/items/:id` | warehouse | Shows the pieces `on_hand`, `ordered`, `held` and `free` |
 | `POST /items/:id/receipts`, `/items/:id/breakage` | warehouse | `pieces`, and optionally `note` |

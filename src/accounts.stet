@@ -1,4 +1,5 @@
 // The seller adds an account for each storefront and each member of staff, and hands out tokens.
+import error
 import json { Json }
 import sql { Row }
 import server/auth
@@ -35,6 +36,13 @@ fn list_accounts(seller: Seller, paging: Paging) -> Page<Account> {
 
 // The account's last token stops working. `must_change` fails with 404 if no row matches.
 fn replace_token(seller: Seller, edit tx: Tx, id: Int) -> http.Response {
+  if id == access.admin_id {
+    fail error.conflict(
+      "This account's token is ADMIN_TOKEN. To end it, change that setting.",
+      code: "token_is_a_setting",
+    )
+  }
+
   token = auth.new_token()
   tx.must_change("update {access.accounts(seller)} set token_hash = {token.hash} where id = {id}")
   http.json_with_token(201, "token", token)

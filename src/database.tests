@@ -268,6 +268,15 @@ test "the tally starts from the rows that the first release left" {
   })
 }
 
+test "an upgrade ends the first account's stored token, and no other" {
+  tokens: Sql = "update account set token_hash = sha256(name::bytea)"
+  test_db.run(main.main, Migrations.steps[..first_release], inserts: [old_rows, tokens], () => {
+    expect scene.with_token("thief", "admin").get("/listings").status() == 401
+    expect scene.with_token("Naver", "Naver").get("/listings").status() == 200
+    expect refusal(["update account set token_hash = sha256('new') where id = 1"]) == invalid
+  })
+}
+
 test "an upgrade stops if the counts don't match the records" {
   wrong: Sql = "update item set ordered = 3 where id = 1"
   test_db.run(
