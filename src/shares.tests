@@ -41,6 +41,16 @@ test "what's too little for a large pack is shared, and isn't given to one listi
   expect units([(soap, 2_900)], listings) == [2, 450, 450]
 }
 
+test "a bundle gets what a large pack can't use, before a single takes its other item" {
+  listings = [listing([(soap, 24)]), listing([(soap, 1), (towel, 1)]), listing([(towel, 1)])]
+  expect units([(soap, 71), (towel, 100)], listings) == [2, 23, 77]
+}
+
+test "boxes that don't divide evenly aren't left over while a single takes all the soap" {
+  listings = List.filled(10, listing([(soap, 1), (box, 1)])) + [listing([(soap, 1)])]
+  expect units([(soap, 1_000), (box, 19)], listings) == [2, 2, 2, 2, 2, 2, 2, 2, 2, 1, 981]
+}
+
 test "what one listing doesn't want goes to the others" {
   listings = [Listing { ..listing([(soap, 1)], 99), most: 4 }, listing([(soap, 1)])]
   expect units([(soap, 50)], listings) == [4, 46]
