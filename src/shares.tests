@@ -113,6 +113,24 @@ test "of two listings with the same contents, the slower never gets more" (
   expect given[0] <= given[1]
 }
 
+test "no listing goes short for the sake of one that has more for its sales" (
+  counts: [Count; 4],
+  drawn: List<Drawn>,
+) {
+  listings = drawn.map(each => each.listing())
+  given = divide(stock_of(counts), demands_of(listings))
+  for at, each in listings {
+    // Cut the others back to the fewest units that leave them ahead of this one.
+    var left = counts.map(count => Int(count))
+    for other_at, other in listings {
+      kept = min(given[other_at], given[at] * (other.sales + 1) / (each.sales + 1) + 1)
+      for item, count in other.contents { left[item] -= kept * count }
+    }
+
+    expect given[at] == each.most or each.contents.any((item, count) => left[item] < count)
+  }
+}
+
 // A plain `fill`, which works every item's level out afresh at each step.
 fn plain_fill(counts: [Count; 4], listings: [Listing]) -> List<Share> {
   var left = counts.map(count => max(Int(count), 0)), shares = listings.map(_ => Share {})
