@@ -32,7 +32,8 @@ SPEC.md is a short brief, so these were decided here. The owner may want them ot
 - Offers follow a change within about a second, and follow aging sales within an hour. Pausing a
   listing, or a loss that leaves too little for the offers, cuts them before the reply.
 - Every listing gets one unit while stock lasts, best sellers first and then oldest first. The rest
-  goes in proportion to recent units sold, plus one. What a bundle can't use goes to the others.
+  goes in proportion to recent units sold, plus one: each further unit goes to the listing that has
+  the fewest for its sales, in that same order in a tie. What a bundle can't use goes to the others.
 - A canceled order isn't a sale. Its pieces become free for any listing.
 - Part of a listing's share stays free while it waits for its own confirmation, or for another of
   its items. It isn't lent to other listings.

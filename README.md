@@ -86,6 +86,7 @@ holds up to a billion of an item, and an order has up to 100,000 units.
   could be offered another unit. That the shares follow sales is only tested.
 - A confirmation is accepted exactly when it has the current revision and is no more than what's
   held. It leaves held the larger of what's displayed and what's offered.
+- Working out a division always ends.
 - An order lets go of no more held units than it takes.
 
 **Proved,** of the functions that work out an order's pieces (src/counts.stet):
@@ -96,8 +97,8 @@ holds up to a billion of an item, and an order has up to 100,000 units.
   what's left for listings stays the same.
 
 The proofs stop at those functions, and are about calls that return. They don't show that a route
-passes the right rows or saves the answer, or that a division ends. Of saving, it's proved only that
-a division's offers are put in order of id, each beside its own id, as the statement needs.
+passes the right rows or saves the answer. Of saving, it's proved only that a division's offers are
+put in order of id, each beside its own id, as the statement needs.
 
 **Checked by the database, on every write by any route or job.** These aren't proved. A change that
 breaks one is rolled back, and src/database.tests sends such changes.

@@ -1,6 +1,6 @@
 // Decides how many singles, multipacks and bundles each storefront may advertise from one shelf of
-// stock. shares.stet divides the stock, offers.stet has the rules for changing an offer, and
-// division.stet applies both to the database.
+// stock. levels.stet and shares.stet divide the stock, offers.stet has the rules for changing an
+// offer, and division.stet applies both to the database.
 //
 // What enforces each of the rules in NOTES.md. Claims cover what's worked out, and the database's
 // rules, in database.stet and triggers.stet, cover what's saved.

@@ -90,6 +90,7 @@ spec fn pieces_for(listings: [Listing], units: [Int], count: Int, item: ItemId) 
 // Returns the listings with their new offers. `available` is the stock on the shelf that no open
 // order needs. The loop tests each offer against the stock, so no way of dividing it can oversell.
 pub fn revise(listings: [Listing], available: Stock) -> List<Listing> {
+  claim terminates
   claim result.size == listings.size
   claim every at in 0..listings.size { follows(listings[at], result[at]) }
   claim every listing in result {

@@ -1,13 +1,14 @@
 // Divides stock among listings in proportion to their recent sales.
 part proofs/shares
 
+import ./levels
 import ./pieces { Contents, ItemId, Stock }
 
 // A listing that wants up to `most` units, and has recently sold `sales`.
 pub data Demand { contents: read Contents, sales: Size, most: Int }
 
 // The extra one lets listings with no sales share what they have in common.
-fn Demand.weight(self) -> Int { @sales + 1 }
+pub fn Demand.weight(self) -> Int { @sales + 1 }
 
 // The pieces of an item that the demands take, if each has its `units`.
 pub spec fn pieces_for(demands: [Demand], units: [Int], item: ItemId) -> Int {
@@ -15,11 +16,9 @@ pub spec fn pieces_for(demands: [Demand], units: [Int], item: ItemId) -> Int {
     .sum(at => (units.get(at) else 0) * (demands[at].contents.get(item) else 0))
 }
 
-// Returns each demand's units.
-//
-// Each round first gives one unit to every listing that can have one, best sellers first, since a
-// listing with none can't earn any sales. It then divides the rest by weight. Later rounds hand out
-// what rounding and `most` left over.
+// Returns each demand's units, which are those that levels.fill works out. That isn't proved, so
+// the claims rest on the two loops here: neither gives what isn't there, and the second would hand
+// out anything that was missed.
 pub fn divide(stock: Stock, demands: [Demand]) -> List<Int> {
   claim result.size == demands.size
   claim every at, units in result { 0 <= units <= max(demands[at].most, 0) }
@@ -35,33 +34,17 @@ pub fn divide(stock: Stock, demands: [Demand]) -> List<Int> {
   }
 
   var division = Division { left: stock, units: List.filled(demands.size, 0) }
-  var open = List.filled_by(demands.size, at => at).sorted_by(at => -demands[at].sales)
-  while not open.is_empty() {
+  for at, units in levels.fill(stock, demands) {
     invariant division.adds_up(stock, demands)
-    invariant every at in open { 0 <= at < demands.size }
-    invariant every at in 0..demands.size { open.has(at) or division.is_done(demands, at) }
 
-    for at in open {
-      invariant division.adds_up(stock, demands)
-      invariant every other in 0..demands.size {
-        open.has(other) or division.is_done(demands, other)
-      }
+    division.give(demands, at, units)
+  }
 
-      division.give(demands, at, 1)
-    }
+  for at, demand in demands {
+    invariant division.adds_up(stock, demands)
+    invariant every done in 0..at { division.is_done(demands, done) }
 
-    open.retain(at => division.room(demands, at, 1) > 0)
-
-    for index, share in fill(division.left, open.map(at => demands[at])) {
-      invariant division.adds_up(stock, demands)
-      invariant every other in 0..demands.size {
-        open.has(other) or division.is_done(demands, other)
-      }
-
-      division.give(demands, open[index], share.units)
-    }
-
-    open.retain(at => division.room(demands, at, 1) > 0)
+    division.give(demands, at, max(demand.most, 0))
   }
 
   division.units

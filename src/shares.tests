@@ -62,6 +62,10 @@ test "an empty shelf, and the largest numbers" {
 
   best = listing([(soap, 1_000), (towel, 1)], 1_000_000_000_000)
   expect units([(soap, 1_000_000_000), (towel, 1_000_000_000)], [best, best]) == [500_000, 500_000]
+
+  eager = Listing { ..best, most: Int.max_value() }
+  expect units([(soap, 1_000_000_000), (towel, 1_000_000_000)], [eager, listing([(towel, 1)])])
+    == [1_000_000, 999_000_000]
 }
 
 // ## Generated shelves
@@ -113,15 +117,11 @@ test "of two listings with the same contents, the slower never gets more" (
   expect given[0] <= given[1]
 }
 
-test "no listing goes short for the sake of one that has more for its sales" (
-  counts: [Count; 4],
-  drawn: List<Drawn>,
-) {
-  listings = drawn.map(each => each.listing())
-  given = divide(stock_of(counts), demands_of(listings))
+fn expect_in_proportion(counts: [Int], listings: [Listing]) {
+  given = units(List.filled_by(4, item => (item, counts[item])), listings)
   for at, each in listings {
     // Cut the others back to the fewest units that leave them ahead of this one.
-    var left = counts.map(count => Int(count))
+    var left = copy counts
     for other_at, other in listings {
       kept = min(given[other_at], given[at] * (other.sales + 1) / (each.sales + 1) + 1)
       for item, count in other.contents { left[item] -= kept * count }
@@ -129,6 +129,54 @@ test "no listing goes short for the sake of one that has more for its sales" (
 
     expect given[at] == each.most or each.contents.any((item, count) => left[item] < count)
   }
+}
+
+test "no listing goes short for the sake of one that has more for its sales" (
+  counts: [Count; 4],
+  drawn: List<Drawn>,
+) {
+  expect_in_proportion(counts.map(count => Int(count)), drawn.map(each => each.listing()))
+}
+
+type LargeCount = Int where 0 <= it <= 1_000_000_000
+
+test "no listing goes short with the largest stock and sales either" (
+  counts: [LargeCount; 4],
+  drawn: List<(Drawn, u32)>,
+) {
+  listings =
+    drawn.map(((each, sales)) => Listing { ..each.listing(), sales, most: Int.max_value() })
+  expect_in_proportion(counts.map(count => Int(count)), listings)
+}
+
+// Hands out one unit at a time.
+fn plain_units(counts: [Count; 4], listings: [Listing]) -> List<Int> {
+  var left = counts.map(count => Int(count)), given = listings.map(_ => 0)
+  var open = List.filled_by(listings.size, at => at)
+  loop {
+    at = copy open.min_by(at => {
+      (F64(given[at]) / F64(listings[at].sales + 1), -listings[at].sales)
+    }) else return given
+
+    if given[at] == listings[at].most
+        or listings[at].contents.any((item, count) => left[item] < count) {
+      open.retain(other => other != at)
+      continue
+    }
+
+    given[at] += 1
+    for item, count in listings[at].contents { left[item] -= count }
+  }
+}
+
+test "a division is the same as handing out a unit at a time" (
+  counts: [Count; 4],
+  drawn: List<Drawn>,
+) {
+  listings = drawn.map(each => each.listing())
+  expected = plain_units(counts, listings)
+  expect levels.fill(stock_of(counts), demands_of(listings)) == expected
+  expect divide(stock_of(counts), demands_of(listings)) == expected
 }
 
 // A plain `fill`, which works every item's level out afresh at each step.

@@ -1,0 +1,103 @@
+// Works out shares in proportion to sales, in whole units.
+//
+// A listing's level is its units divided by its weight. The answer is that of handing out one unit
+// at a time, each to the listing at the lowest level, and in a tie to the best seller and then the
+// earliest. A listing stops when its turn comes and one of its items has too few left.
+//
+// There can be a billion units, so this hands them out in batches wherever their order can't
+// matter. shares.tests compares it with the plain way.
+import ./pieces { ItemId, Stock }
+import ./shares { Demand }
+
+// Returns each demand's units.
+pub fn fill(stock: Stock, demands: [Demand]) -> List<Int> {
+  // No listing can have this many units, or reach this level.
+  too_many = max(stock.counts.values().max() else 0, 0) + 1
+  var filling = Filling.new(stock, demands, too_many)
+  end = i128(too_many) * filling.marks_per_level
+  filling.raise(List.filled_by(demands.size, at => at), 0, end)
+  filling.takers.map(taker => taker.units)
+}
+
+// Finding an item by its `slot` in a list is several times as fast as by its id.
+type Part { slot: Int, pieces: Int }
+
+// A listing that stops has its `most` lowered to its `units`.
+type Taker { parts: List<Part>, weight: Int, most: Int, units: Int = 0 }
+
+// Levels are measured in marks, which are so close that no listing has two turns between one and
+// the next.
+type Filling { takers: List<Taker>, left: List<Int>, marks_per_level: Int }
+
+fn Filling.new(stock: Stock, demands: [Demand], too_many: Int) -> Filling {
+  var slots = Map<ItemId, Int>(), takers = List<Taker>()
+  for demand in demands {
+    var parts = List<Part>()
+    for item, pieces in demand.contents {
+      parts.push(Part { slot: slots.get_or_insert(item, slots.size), pieces })
+    }
+
+    takers.push(Taker { parts, weight: demand.weight(), most: min(demand.most, too_many) })
+  }
+
+  Filling {
+    left: slots.map((item, _) => max(stock.count(item), 0)),
+    marks_per_level: takers.map(taker => taker.weight).max() else 1,
+    takers,
+  }
+}
+
+// Gives the `open` listings their turns from the mark `start` up to, but not including, `end`.
+fn Filling.raise(edit self, open: [Int], start: i128, end: i128) {
+  decreases end - start
+
+  var batch = open.map(at => (at, @turns_before(at, end)))
+  batch.retain(((_, units)) => units > 0)
+  for (at, units) in batch { @give(at, units) }
+
+  // Order only matters to those who share an item that's now overdrawn, so take theirs back.
+  batch.retain(((at, _)) => @is_overdrawn(at))
+  for (at, units) in batch { @give(at, -units) }
+
+  contested = batch.map(((at, _)) => at)
+  if end - start <= 1 or batch.all(((_, units)) => units == 1) { return @take_turns(contested) }
+
+  middle = (start + end) / 2
+
+  // allow(deep-input): each call halves the range, so it's under 128 deep.
+  @raise(contested, start, middle)
+  @raise(contested, middle, end)
+}
+
+// How many more turns a listing has before that mark, if it isn't stopped.
+fn Filling.turns_before(self, at: Int, mark: i128) -> Int {
+  taker = @takers[at]
+  units = (mark * taker.weight + @marks_per_level - 1) / @marks_per_level
+  Int(min(units, taker.most)) - taker.units
+}
+
+// Gives each of these listings one turn.
+fn Filling.take_turns(edit self, take waiting: List<Int>) {
+  waiting.sort_with((first, second) => @goes_before(first, second))
+  for at in waiting {
+    @give(at, 1)
+    if @is_overdrawn(at) {
+      @give(at, -1)
+      @takers[at].most = @takers[at].units
+    }
+  }
+}
+
+fn Filling.goes_before(self, first: Int, second: Int) -> Bool {
+  (a, b) = (@takers[first].weight, @takers[second].weight)
+  (i128(@takers[first].units) * b, -a, first) < (i128(@takers[second].units) * a, -b, second)
+}
+
+fn Filling.give(edit self, at: Int, units: Int) {
+  @takers[at].units += units
+  for part in @takers[at].parts { @left[part.slot] -= units * part.pieces }
+}
+
+fn Filling.is_overdrawn(self, at: Int) -> Bool {
+  @takers[at].parts.any(part => @left[part.slot] < 0)
+}
