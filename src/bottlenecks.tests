@@ -40,3 +40,12 @@ test "an item that one listing uses isn't shared, and a paused listing doesn't c
   expect ranked(shelf) == [Bottleneck { item_id: soap, used_by: 2, limited: [0] }]
   expect ranked(shelf_of([], [])) == []
 }
+
+test "soap that's too little for another large pack doesn't limit the gifts" {
+  var shelf = shelf_of([(soap, 59), (box, 10)], [[soap], [soap, box], [soap, box]])
+  shelf.listings[0].contents[soap] = 30
+  expect ranked(shelf) == [
+    Bottleneck { item_id: box, used_by: 2, limited: [1, 2] },
+    Bottleneck { item_id: soap, used_by: 3, limited: [0] },
+  ]
+}

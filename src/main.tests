@@ -520,6 +520,22 @@ test "the seller sees which shared item limits the most listings" {
   })
 }
 
+test "gifts that have no box are limited by it, even if a best seller is short of their soap" {
+  with_server(() => {
+    naver = add_account("Naver", "storefront")
+    (soap, box) = (add_item("SOAP", 0), add_item("BOX", 1))
+    single = add_listing(naver, "SINGLE", [(soap, 1)])
+    gifts = ["A", "B", "C"].map(code => add_listing(naver, code, [(soap, 1), (box, 1)]))
+    _ = report(naver, "N-1", single, 600)
+    _ = record(soap, "receipts", 700)
+    wait_for_division()
+    expect offered([single] + gifts) == [99, 1, 0, 0]
+
+    worst = seller().get("/bottlenecks")
+    expect worst.text_at("items.0.sku") == "BOX" and worst.int_at("items.0.listings_limited") == 3
+  })
+}
+
 // ## The whole service
 
 test "slow storefronts never have more on display or unreported than is held for them" {
