@@ -49,3 +49,50 @@ test "soap that's too little for another large pack doesn't limit the gifts" {
     Bottleneck { item_id: soap, used_by: 3, limited: [0] },
   ]
 }
+
+// ## Generated shelves
+
+type FewItems = Int where 0 <= it <= 3
+type FewPieces = Int where 1 <= it <= 8
+type Count = Int where -2 <= it <= 60
+data Drawn { first: (FewItems, FewPieces), more: List<(FewItems, FewPieces)>, sales: u8 }
+
+fn Drawn.listing(self, id: Int) -> Listing {
+  var contents: pieces.Contents = Map()
+  for (item, count) in [@first] + @more.first_items(2) { contents[item] = count }
+  Listing { id, contents, sales: @sales, is_paused: false, offer: Offer {} }
+}
+
+// Where a listing that has `units` stands in the line for another, as NOTES.md gives it.
+fn place_in_line(listing: Listing, units: Int) -> (F64, Int, Int) {
+  (F64(units) / F64(listing.sales + 1), -listing.sales, listing.id)
+}
+
+test "an item limits the listings whose next unit the offers ahead of it leave no room for" (
+  counts: [Count; 4],
+  drawn: List<Drawn>,
+) {
+  available = Stock { counts: Map.of_pairs(List.filled_by(4, item => (item, Int(counts[item])))) }
+  listings = offers.revise(List.filled_by(drawn.size, id => drawn[id].listing(id)), available)
+  report = ranked(Shelf { listings, available })
+  expect report.map(entry => -entry.limited.size).is_sorted()
+
+  for item in 0..4 {
+    users = listings.filter(listing => listing.contents.has(item))
+    short = users.filter(listing => {
+      var left = available.count(item)
+      for other in users {
+        for units in 0..other.offer.offered {
+          if place_in_line(other, units) < place_in_line(listing, listing.offer.offered) {
+            left -= other.contents[item]
+          }
+        }
+      }
+
+      left < listing.contents[item]
+    })
+
+    named = report.filter(entry => entry.item_id == item).flat_map(entry => entry.limited)
+    expect named == if users.size >= 2 { short.map(listing => listing.id) } else { [] }
+  }
+}
