@@ -43,9 +43,10 @@ SPEC.md is a short brief, so these were decided here. The owner may want them ot
   stays canceled.
 - Breakage can't be more than what's on hand, and an order ships only if all its pieces are there.
   The warehouse chooses which orders go first in a shortage.
-- An item limits a listing if it's the first of that listing's items to run out as the stock is
-  divided by sales. Items that run out together each count. So every listing on sale has a limiting
-  item, even when stock is plentiful.
+- An item limits a listing if, as the stock is divided, too few are left when the listing's turn for
+  another unit comes. If several of its items are short by then, each counts. So every listing on
+  sale has a limiting item, even when stock is plentiful.
+- The bottlenecks go by each listing's share, as if every cut had been confirmed.
 - The bottlenecks leave out paused listings, and items that only one listing on sale contains.
 - SKUs, listing codes and order references are 1 to 100 ASCII characters with no spaces, and case
   matters. Names, titles and notes have up to 200 characters in any language.

@@ -6,8 +6,8 @@ import server/http
 import server/verbs { Verbs }
 import ./access { Seller }
 import ./division { Shelf }
+import ./levels
 import ./pieces { ItemId }
-import ./shares { Demand }
 
 pub fn add_routes(edit router: http.Router<Text>) {
   router.with(division.route_options, group => {
@@ -15,14 +15,14 @@ pub fn add_routes(edit router: http.Router<Text>) {
   })
 }
 
-// `used_by` counts the listings that contain the item, and `limited` has the ids of those for which
-// it runs out first.
+// `used_by` counts the listings that contain the item, and `limited` has the ids of those that it
+// keeps from having another unit.
 data Bottleneck { item_id: ItemId, used_by: Int = 0, limited: List<Int> = [] }
 
 // Paused listings don't count. An item is shared if at least two of the others contain it.
 fn ranked(shelf: Shelf) -> List<Bottleneck> {
   listings = shelf.listings.filter(listing => not listing.is_paused)
-  filled = shares.fill(shelf.available, listings.map(listing => listing.demand(Int.max_value())))
+  filled = levels.fill(shelf.available, listings.map(listing => listing.demand(Int.max_value())))
 
   var by_item = Map<ItemId, Bottleneck>()
   for at, listing in listings {

@@ -9,21 +9,29 @@
 import ./pieces { ItemId, Stock }
 import ./shares { Demand }
 
-// Returns each demand's units.
-pub fn fill(stock: Stock, demands: [Demand]) -> List<Int> {
+// `limited_by` has the items that had too few left when the listing stopped.
+pub data Share { units: Int, limited_by: List<ItemId> }
+
+pub fn fill(stock: Stock, demands: [Demand]) -> List<Share> {
   // No listing can have this many units, or reach this level.
   too_many = max(stock.counts.values().max() else 0, 0) + 1
   var filling = Filling.new(stock, demands, too_many)
   end = i128(too_many) * filling.marks_per_level
   filling.raise(List.filled_by(demands.size, at => at), 0, end)
-  filling.takers.map(taker => taker.units)
+  filling.takers.map(taker => Share { units: taker.units, limited_by: taker.limited_by })
 }
 
 // Finding an item by its `slot` in a list is several times as fast as by its id.
-type Part { slot: Int, pieces: Int }
+type Part { item: ItemId, slot: Int, pieces: Int }
 
 // A listing that stops has its `most` lowered to its `units`.
-type Taker { parts: List<Part>, weight: Int, most: Int, units: Int = 0 }
+type Taker {
+  parts: List<Part>,
+  weight: Int,
+  most: Int,
+  units: Int = 0,
+  limited_by: List<ItemId> = [],
+}
 
 // Levels are measured in marks, which are so close that no listing has two turns between one and
 // the next.
@@ -34,7 +42,7 @@ fn Filling.new(stock: Stock, demands: [Demand], too_many: Int) -> Filling {
   for demand in demands {
     var parts = List<Part>()
     for item, pieces in demand.contents {
-      parts.push(Part { slot: slots.get_or_insert(item, slots.size), pieces })
+      parts.push(Part { item, slot: slots.get_or_insert(item, slots.size), pieces })
     }
 
     takers.push(Taker { parts, weight: demand.weight(), most: min(demand.most, too_many) })
@@ -56,7 +64,7 @@ fn Filling.raise(edit self, open: [Int], start: i128, end: i128) {
   for (at, units) in batch { @give(at, units) }
 
   // Order only matters to those who share an item that's now overdrawn, so take theirs back.
-  batch.retain(((at, _)) => @is_overdrawn(at))
+  batch.retain(((at, _)) => @takers[at].parts.any(part => @is_overdrawn(part)))
   for (at, units) in batch { @give(at, -units) }
 
   contested = batch.map(((at, _)) => at)
@@ -81,8 +89,10 @@ fn Filling.take_turns(edit self, take waiting: List<Int>) {
   waiting.sort_with((first, second) => @goes_before(first, second))
   for at in waiting {
     @give(at, 1)
-    if @is_overdrawn(at) {
+    short = @takers[at].parts.filter(part => @is_overdrawn(part))
+    if not short.is_empty() {
       @give(at, -1)
+      @takers[at].limited_by = short.map(part => part.item)
       @takers[at].most = @takers[at].units
     }
   }
@@ -98,6 +108,4 @@ fn Filling.give(edit self, at: Int, units: Int) {
   for part in @takers[at].parts { @left[part.slot] -= units * part.pieces }
 }
 
-fn Filling.is_overdrawn(self, at: Int) -> Bool {
-  @takers[at].parts.any(part => @left[part.slot] < 0)
-}
+fn Filling.is_overdrawn(self, part: Part) -> Bool { @left[part.slot] < 0 }

@@ -34,10 +34,10 @@ pub fn divide(stock: Stock, demands: [Demand]) -> List<Int> {
   }
 
   var division = Division { left: stock, units: List.filled(demands.size, 0) }
-  for at, units in levels.fill(stock, demands) {
+  for at, share in levels.fill(stock, demands) {
     invariant division.adds_up(stock, demands)
 
-    division.give(demands, at, units)
+    division.give(demands, at, share.units)
   }
 
   for at, demand in demands {
@@ -93,80 +93,4 @@ fn Division.give(edit self, demands: [Demand], at: Int, units: Int) {
   } by {
     pieces_after_giving(demands, before, @units, at, given, item)
   }
-}
-
-// `limited_by` is the listing's item that ran out first, or several if they ran out together.
-pub data Share { units: Int = 0, limited_by: List<ItemId> = [] }
-
-// Grows all of the listings together, each at the rate of its weight, and stops each one when one
-// of its items runs out. The others go on growing, so they get what a stopped bundle can't use.
-// This is weighted max-min fairness, rounded down. It ignores `most`.
-pub fn fill(stock: Stock, demands: [Demand]) -> List<Share> {
-  var supplies = supplies_for(stock, demands), shares = List.filled(demands.size, Share {})
-  var levels = Heap.of(supplies.map((item, supply) => supply.level(item)), Level.is_below)
-  loop {
-    lowest = pop_lowest(edit levels, supplies)
-    level = lowest.first() else return shares
-
-    var stopped = Map<Int, List<ItemId>>()
-    for tied in lowest {
-      for at in supplies[tied.item].users {
-        if shares[at].limited_by.is_empty() { stopped.get_or_insert(at, []).push(tied.item) }
-      }
-    }
-
-    for at, limited_by in stopped {
-      weight = demands[at].weight()
-      units = Int(i128(level.left) * weight / level.rate)
-      shares[at] = Share { units, limited_by }
-      for item, pieces in demands[at].contents {
-        supplies[item].left -= units * pieces
-        supplies[item].rate -= weight * pieces
-      }
-    }
-  }
-}
-
-// What the stopped listings have `left` of an item, and the `rate` at which the growing ones use
-// it. `users` has the positions of all the demands that contain it.
-type Supply { left: Int, rate: Int = 0, users: List<Int> = [] }
-
-fn supplies_for(stock: Stock, demands: [Demand]) -> Map<ItemId, Supply> {
-  var supplies = Map<ItemId, Supply>()
-  for at, demand in demands {
-    for item, pieces in demand.contents {
-      edit supply =
-        supplies.get_or_insert_by(item, () => Supply { left: max(stock.count(item), 0) })
-      supply.rate += demand.weight() * pieces
-      supply.users.push(at)
-    }
-  }
-
-  supplies
-}
-
-// An item runs out when each growing listing has `left / rate` units for each of its weight.
-type Level { item: ItemId, left: Int, rate: Int }
-
-fn Supply.level(self, item: ItemId) -> Level { Level { item, left: @left, rate: @rate } }
-
-fn Level.is_below(self, other: Level) -> Bool {
-  i128(@left) * other.rate < i128(other.left) * @rate
-}
-
-// Removes and returns the items that run out next. Stopping a listing can only raise a level, so an
-// entry in the heap is brought up to date only when it reaches the top.
-fn pop_lowest(edit levels: Heap<Level>, supplies: Map<ItemId, Supply>) -> List<Level> {
-  var lowest = List<Level>()
-  loop {
-    top = copy levels.peek() else break
-    if lowest.first() is some(first) and first.is_below(top) { break }
-
-    levels.pop(Level.is_below)
-    level = supplies[top.item].level(top.item)
-    if level.rate == 0 { continue }
-    if top.is_below(level) { levels.push(level, Level.is_below) } else { lowest.push(level) }
-  }
-
-  lowest
 }

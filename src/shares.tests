@@ -175,40 +175,8 @@ test "a division is the same as handing out a unit at a time" (
 ) {
   listings = drawn.map(each => each.listing())
   expected = plain_units(counts, listings)
-  expect levels.fill(stock_of(counts), demands_of(listings)) == expected
+  expect levels.fill(stock_of(counts), demands_of(listings)).map(share => share.units) == expected
   expect divide(stock_of(counts), demands_of(listings)) == expected
-}
-
-// A plain `fill`, which works every item's level out afresh at each step.
-fn plain_fill(counts: [Count; 4], listings: [Listing]) -> List<Share> {
-  var left = counts.map(count => max(Int(count), 0)), shares = listings.map(_ => Share {})
-  var growing = List.filled_by(listings.size, at => at)
-  while not growing.is_empty() {
-    rates = List.filled_by(4, item => {
-      growing.sum(at => (listings[at].sales + 1) * (listings[at].contents.get(item) else 0))
-    })
-
-    used = [0, 1, 2, 3].filter(item => rates[item] > 0)
-    out = used.filter(a => used.all(b => left[a] * rates[b] <= left[b] * rates[a]))
-    (supply, rate) = (left[out[0]], rates[out[0]])
-    for at in growing {
-      limited_by = out.filter(item => listings[at].contents.has(item))
-      if limited_by.is_empty() { continue }
-      shares[at] = Share { units: supply * (listings[at].sales + 1) / rate, limited_by }
-      for item, count in listings[at].contents { left[item] -= shares[at].units * count }
-    }
-
-    growing.retain(at => shares[at].limited_by.is_empty())
-  }
-
-  shares
-}
-
-test "fill agrees with a plain version" (counts: [Count; 4], drawn: List<Drawn>) {
-  listings = drawn.map(each => each.listing())
-  shares = fill(stock_of(counts), demands_of(listings))
-  expect shares.map(share => Share { units: share.units, limited_by: share.limited_by.sorted() })
-    == plain_fill(counts, listings)
 }
 
 test "no listing has a second unit before each has had its chance at one, best sellers first" (
