@@ -278,6 +278,23 @@ test "a sale that's counted in a confirmation keeps its stock until it's reporte
   })
 }
 
+test "while most of the stock awaits confirmation, a listing with none is served first" {
+  with_server(() => {
+    (naver, coupang) = add_storefronts()
+    soap = add_item("SOAP", 0)
+    (slow, best) = (add_listing(naver, "A", [(soap, 1)]), add_listing(coupang, "A", [(soap, 1)]))
+    _ = record(soap, "receipts", 100)
+    wait_for_division()
+    _ = report(coupang, "C-1", best, 9)
+    new = open_listing(coupang, "B", [(soap, 1)])
+    expect offered([slow, best, new]) == [8, 41, 0]
+
+    _ = record(soap, "receipts", 1)
+    wait_for_division()
+    expect offered([slow, best, new]) == [8, 41, 1]
+  })
+}
+
 // ## Changing a listing
 
 test "a paused listing is offered nothing at once, and gives up its stock when it confirms" {
