@@ -43,3 +43,41 @@ test "a paused listing is offered nothing, and has no share" {
   expect offers_after([paused, single(0)], 10)
     == [Offer { offered: 0, held: 4, revision: 1 }, settled(6)]
 }
+
+// ## Generated shelves
+
+type FewPieces = Int where 1 <= it <= 3
+type FewUnits = Int where 0 <= it <= 20
+data Drawn { soaps: FewPieces, boxes: FewPieces?, sales: u8, offered: FewUnits, cut: FewUnits? }
+
+fn Drawn.listing(self) -> Listing {
+  var listing = single(@sales, Offer { offered: @offered, held: @offered + (@cut else 0) })
+  listing.contents[soap] = @soaps
+  if @boxes is some(count) { listing.contents[box] = count }
+  listing
+}
+
+test "no listing waits for its share while one that has more for its sales is raised" (
+  drawn: List<Drawn>,
+  free: [FewUnits; 2],
+) {
+  before = drawn.map(each => each.listing())
+  free_at_first = Stock { counts: Map.of_pairs([(soap, Int(free[0])), (box, Int(free[1]))]) }
+  var available = copy free_at_first
+  for listing in before { available.set_aside(listing.contents, -listing.offer.held) }
+
+  after = revise(before, available)
+  for at, share in fair_shares(before, available) {
+    offered = after[at].offer.offered
+    if offered == share or not before[at].offer.may_rise() { continue }
+
+    // Cut the others' raises back to the fewest units that leave them ahead of this one.
+    var left = copy free_at_first
+    for other_at, other in after {
+      kept = min(other.offer.offered, offered * (other.sales + 1) / (after[at].sales + 1) + 1)
+      left.set_aside(other.contents, max(kept - before[other_at].offer.offered, 0))
+    }
+
+    expect left.units_of(after[at].contents, 1) == 0
+  }
+}
