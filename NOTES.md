@@ -34,6 +34,8 @@ SPEC.md is a short brief, so these were decided here. The owner may want them ot
 - Every listing gets one unit while stock lasts, best sellers first and then oldest first. The rest
   goes in proportion to recent units sold, plus one: each further unit goes to the listing that has
   the fewest for its sales, in that same order in a tie. What a bundle can't use goes to the others.
+- If too little is free to bring every listing up to its share, it goes by the same rule, counting
+  what each is already offered. So a listing with none is served first.
 - A canceled order isn't a sale. Its pieces become free for any listing.
 - Part of a listing's share stays free while it waits for its own confirmation, or for another of
   its items. It isn't lent to other listings.

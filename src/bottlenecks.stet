@@ -22,7 +22,10 @@ data Bottleneck { item_id: ItemId, used_by: Int = 0, limited: List<Int> = [] }
 // Paused listings don't count. An item is shared if at least two of the others contain it.
 fn ranked(shelf: Shelf) -> List<Bottleneck> {
   listings = shelf.listings.filter(listing => not listing.is_paused)
-  filled = levels.fill(shelf.available, listings.map(listing => listing.demand(Int.max_value())))
+  filled = levels.fill(
+    shelf.available,
+    listings.map(listing => listing.demand(has: 0, most: Int.max_value())),
+  )
 
   var by_item = Map<ItemId, Bottleneck>()
   for at, listing in listings {

@@ -9,29 +9,28 @@
 import ./pieces { ItemId, Stock }
 import ./shares { Demand }
 
-// `limited_by` has the items that had too few left when the listing stopped.
+// `units` is on top of what the listing had. `limited_by` has the items that had too few left when
+// it stopped.
 pub data Share { units: Int, limited_by: List<ItemId> }
 
 pub fn fill(stock: Stock, demands: [Demand]) -> List<Share> {
-  // No listing can have this many units, or reach this level.
+  // No listing can be given this many units, or gain this many levels.
   too_many = max(stock.counts.values().max() else 0, 0) + 1
   var filling = Filling.new(stock, demands, too_many)
-  end = i128(too_many) * filling.marks_per_level
+  highest_start = demands.map(demand => demand.has).max() else 0
+  end = i128(highest_start + too_many) * filling.marks_per_level
   filling.raise(List.filled_by(demands.size, at => at), 0, end)
-  filling.takers.map(taker => Share { units: taker.units, limited_by: taker.limited_by })
+  List.filled_by(demands.size, at => {
+    taker = filling.takers[at]
+    Share { units: taker.units - demands[at].has, limited_by: taker.limited_by }
+  })
 }
 
 // Finding an item by its `slot` in a list is several times as fast as by its id.
 type Part { item: ItemId, slot: Int, pieces: Int }
 
 // A listing that stops has its `most` lowered to its `units`.
-type Taker {
-  parts: List<Part>,
-  weight: Int,
-  most: Int,
-  units: Int = 0,
-  limited_by: List<ItemId> = [],
-}
+type Taker { parts: List<Part>, weight: Int, most: Int, units: Int, limited_by: List<ItemId> = [] }
 
 // Levels are measured in marks, which are so close that no listing has two turns between one and
 // the next.
@@ -45,7 +44,12 @@ fn Filling.new(stock: Stock, demands: [Demand], too_many: Int) -> Filling {
       parts.push(Part { item, slot: slots.get_or_insert(item, slots.size), pieces })
     }
 
-    takers.push(Taker { parts, weight: demand.weight(), most: min(demand.most, too_many) })
+    takers.push(Taker {
+      parts,
+      weight: demand.weight(),
+      most: demand.has + min(demand.most, too_many),
+      units: demand.has,
+    })
   }
 
   Filling {
@@ -81,7 +85,7 @@ fn Filling.raise(edit self, open: [Int], start: i128, end: i128) {
 fn Filling.turns_before(self, at: Int, mark: i128) -> Int {
   taker = @takers[at]
   units = (mark * taker.weight + @marks_per_level - 1) / @marks_per_level
-  Int(min(units, taker.most)) - taker.units
+  max(Int(min(units, taker.most)) - taker.units, 0)
 }
 
 // Gives each of these listings one turn.

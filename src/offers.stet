@@ -207,11 +207,8 @@ fn free_stock(listings: [Listing], available: Stock) -> Stock {
 fn fair_shares(listings: [Listing], available: Stock) -> List<Int> {
   claim uses_up(listings, available, result)
 
-  divide_among(listings, available, listings.map(listing => if listing.is_paused {
-    0
-  } else {
-    Int.max_value()
-  }))
+  most = listings.map(listing => if listing.is_paused { 0 } else { Int.max_value() })
+  divide_among(listings, available, List.filled(listings.size, 0), most)
 }
 
 // The shares fit in the stock, and leave too little for any listing on sale to have another unit.
@@ -233,17 +230,18 @@ spec fn uses_up(listings: [Listing], available: Stock, fair: [Int]) -> Bool {
 }
 
 // Listings below their share divide what's free, which may not be enough until other storefronts
-// confirm their cuts.
+// confirm their cuts. So those with the fewest for their sales go first.
 fn raises_toward(listings: [Listing], fair: [Int], free: Stock) -> List<Int> {
-  divide_among(listings, free, List.filled_by(listings.size, at => {
+  has = listings.map(listing => listing.offer.offered)
+  divide_among(listings, free, has, List.filled_by(listings.size, at => {
     offer = listings[at].offer
     if offer.may_rise() { max(fair[at] - offer.offered, 0) } else { 0 }
   }))
 }
 
-// Gives each listing up to its `most`.
-fn divide_among(listings: [Listing], stock: Stock, most: [Int]) -> List<Int> {
-  require most.size == listings.size
+// Gives each listing up to its `most`, on top of what it `has`.
+fn divide_among(listings: [Listing], stock: Stock, has: [Size], most: [Int]) -> List<Int> {
+  require has.size == listings.size, most.size == listings.size
   claim result.size == listings.size
   claim every at, units in result { 0 <= units <= max(most[at], 0) }
   claim every item: ItemId {
@@ -256,7 +254,7 @@ fn divide_among(listings: [Listing], stock: Stock, most: [Int]) -> List<Int> {
     }
   }
 
-  demands = List.filled_by(listings.size, at => listings[at].demand(most[at]))
+  demands = List.filled_by(listings.size, at => listings[at].demand(has[at], most[at]))
   units = shares.divide(stock, demands)
   prove every item: ItemId {
     shares.pieces_for(demands, units, item) == pieces_for(listings, units, listings.size, item)
@@ -265,6 +263,6 @@ fn divide_among(listings: [Listing], stock: Stock, most: [Int]) -> List<Int> {
   units
 }
 
-pub fn Listing.demand(self, most: Int) -> Demand {
-  Demand { contents: @contents, sales: @sales, most }
+pub fn Listing.demand(self, has: Size, most: Int) -> Demand {
+  Demand { contents: @contents, sales: @sales, has, most }
 }

@@ -4,8 +4,8 @@ part proofs/shares
 import ./levels
 import ./pieces { Contents, ItemId, Stock }
 
-// A listing that wants up to `most` units, and has recently sold `sales`.
-pub data Demand { contents: read Contents, sales: Size, most: Int }
+// A listing that already `has` some units, wants up to `most` more, and has recently sold `sales`.
+pub data Demand { contents: read Contents, sales: Size, has: Size, most: Int }
 
 // The extra one lets listings with no sales share what they have in common.
 pub fn Demand.weight(self) -> Int { @sales + 1 }

@@ -2,14 +2,19 @@ const soap = 1
 const towel = 2
 const box = 3
 
-data Listing { contents: Contents, sales: Size = 0, most: Int = 1_000_000_000 }
+data Listing { contents: Contents, sales: Size = 0, has: Size = 0, most: Int = 1_000_000_000 }
 
 fn listing(contents: [(ItemId, pieces.Pieces)], sales: Size = 0) -> Listing {
   Listing { contents: Map.of_pairs(contents), sales }
 }
 
 fn demands_of(listings: [Listing]) -> List<Demand> {
-  listings.map(each => Demand { contents: each.contents, sales: each.sales, most: each.most })
+  listings.map(each => Demand {
+    contents: each.contents,
+    sales: each.sales,
+    has: each.has,
+    most: each.most,
+  })
 }
 
 fn units(stock: [(ItemId, Int)], listings: [Listing]) -> List<Int> {
@@ -155,7 +160,7 @@ fn plain_units(counts: [Count; 4], listings: [Listing]) -> List<Int> {
   var open = List.filled_by(listings.size, at => at)
   loop {
     at = copy open.min_by(at => {
-      (F64(given[at]) / F64(listings[at].sales + 1), -listings[at].sales)
+      (F64(listings[at].has + given[at]) / F64(listings[at].sales + 1), -listings[at].sales)
     }) else return given
 
     if given[at] == listings[at].most
@@ -171,9 +176,9 @@ fn plain_units(counts: [Count; 4], listings: [Listing]) -> List<Int> {
 
 test "a division is the same as handing out a unit at a time" (
   counts: [Count; 4],
-  drawn: List<Drawn>,
+  drawn: List<(Drawn, u8?)>,
 ) {
-  listings = drawn.map(each => each.listing())
+  listings = drawn.map(((each, has)) => Listing { ..each.listing(), has: has else 0 })
   expected = plain_units(counts, listings)
   expect levels.fill(stock_of(counts), demands_of(listings)).map(share => share.units) == expected
   expect divide(stock_of(counts), demands_of(listings)) == expected
