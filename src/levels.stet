@@ -6,8 +6,13 @@
 //
 // There can be a billion units, so this hands them out in batches wherever their order can't
 // matter. shares.tests compares it with the plain way.
-import ./pieces { ItemId, Stock }
-import ./shares { Demand }
+import ./pieces { Contents, ItemId, Stock }
+
+// A listing that already `has` some units, wants up to `most` more, and has recently sold `sales`.
+pub data Demand { contents: read Contents, sales: Size, has: Size, most: Int }
+
+// The extra one lets listings with no sales share what they have in common.
+fn Demand.weight(self) -> Int { @sales + 1 }
 
 // `units` is on top of what the listing had. `limited_by` has the items that had too few left when
 // it stopped.
@@ -19,14 +24,15 @@ pub fn fill(stock: Stock, demands: [Demand]) -> List<Share> {
   var filling = Filling.new(stock, demands, too_many)
   highest_start = demands.map(demand => demand.has).max() else 0
   end = i128(highest_start + too_many) * filling.marks_per_level
-  filling.raise(List.filled_by(demands.size, at => at), 0, end)
+  filling.advance(List.filled_by(demands.size, at => at), 0, end)
+
   List.filled_by(demands.size, at => {
     taker = filling.takers[at]
     Share { units: taker.units - demands[at].has, limited_by: taker.limited_by }
   })
 }
 
-// Finding an item by its `slot` in a list is several times as fast as by its id.
+// `slot` is the item's place in Filling.left, which keeps Map lookups out of the inner loops.
 type Part { item: ItemId, slot: Int, pieces: Int }
 
 // A listing that stops has its `most` lowered to its `units`.
@@ -60,7 +66,7 @@ fn Filling.new(stock: Stock, demands: [Demand], too_many: Int) -> Filling {
 }
 
 // Gives the `open` listings their turns from the mark `start` up to, but not including, `end`.
-fn Filling.raise(edit self, open: [Int], start: i128, end: i128) {
+fn Filling.advance(edit self, open: [Int], start: i128, end: i128) {
   decreases end - start
 
   var batch = open.map(at => (at, @turns_before(at, end)))
@@ -77,8 +83,8 @@ fn Filling.raise(edit self, open: [Int], start: i128, end: i128) {
   middle = (start + end) / 2
 
   // allow(deep-input): each call halves the range, so it's under 128 deep.
-  @raise(contested, start, middle)
-  @raise(contested, middle, end)
+  @advance(contested, start, middle)
+  @advance(contested, middle, end)
 }
 
 // How many more turns a listing has before that mark, if it isn't stopped.

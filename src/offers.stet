@@ -3,8 +3,9 @@ part proofs/offers
 
 import json { Json }
 import sql { Row }
+import ./levels { Demand }
 import ./pieces { Contents, ItemId, Stock }
-import ./shares { Demand }
+import ./shares
 
 // All in units of the listing.
 // - `offered` is what the storefront should display.

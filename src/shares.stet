@@ -1,14 +1,8 @@
-// Divides stock among listings in proportion to their recent sales.
+// Divides stock among listings, and proves that their shares fit in it and use it up.
 part proofs/shares
 
-import ./levels
-import ./pieces { Contents, ItemId, Stock }
-
-// A listing that already `has` some units, wants up to `most` more, and has recently sold `sales`.
-pub data Demand { contents: read Contents, sales: Size, has: Size, most: Int }
-
-// The extra one lets listings with no sales share what they have in common.
-pub fn Demand.weight(self) -> Int { @sales + 1 }
+import ./levels { Demand }
+import ./pieces { ItemId, Stock }
 
 // The pieces of an item that the demands take, if each has its `units`.
 pub spec fn pieces_for(demands: [Demand], units: [Int], item: ItemId) -> Int {

@@ -1,3 +1,5 @@
+import ./pieces { Contents }
+
 const soap = 1
 const towel = 2
 const box = 3
