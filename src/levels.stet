@@ -50,10 +50,12 @@ fn Filling.new(stock: Stock, demands: [Demand], too_many: Int) -> Filling {
       parts.push(Part { item, slot: slots.get_or_insert(item, slots.size), pieces })
     }
 
+    // Even with the shelf to itself, it would be stopped by this turn.
+    last_turn = stock.units_of(demand.contents, too_many) + 1
     takers.push(Taker {
       parts,
       weight: demand.weight(),
-      most: demand.has + min(demand.most, too_many),
+      most: demand.has + min(demand.most, last_turn),
       units: demand.has,
     })
   }
