@@ -4,12 +4,21 @@
 SPEC.md is a short brief, so these were decided here. The owner may want them otherwise.
 
 - **What if a storefront reports more units than were held for its listing?** The sale has already
-  happened, so it's recorded, with the extra units marked `oversold`. It isn't refused.
+  happened, so it's recorded, with the extra units marked `oversold`. It isn't refused. So one
+  mistaken order for 100,000 cuts every offer that shares its items to 0, until it's canceled.
 - **What is "recent"?** The last 14 days, counted from when each order was reported.
 - **What if a storefront never confirms a lower number?** Its listing keeps the stock, with no time
-  limit. The seller can take over its account with a new token, and confirm for it.
+  limit. The seller can take over its account with a new token, and confirm for it. Until then
+  the rest of its share of new stock is offered to nobody: with two listings, that was 450 of a
+  receipt of 1,000. It could be lent to the others, who would then have to confirm to give it back.
+- **Should breakage cut offers to fit beside an unconfirmed cut?** It doesn't. Two listings hold 10
+  each, one is paused, and 10 break. The other is still offered 10, so 20 may be on display until
+  the first confirms, and `free` shows -10. Cutting it too is safer, but stops its sales meanwhile.
+- **Should an order be reducible in place?** It isn't. The smaller order that replaces it counts as a
+  new sale, so it uses up that much of the listing's hold, or is marked `oversold`.
 - **When may a bundle's contents change?** Only while no stock is held for it, as when it's paused
-  and its storefront has confirmed zero. Otherwise an order could be for either version.
+  and its storefront has confirmed zero. Otherwise an order could be for either version. An oversold
+  order that's reported after the change is still taken to be for the new contents.
 - **When do ordered pieces leave the shelf?** The brief has no such step, so the warehouse marks an
   order as shipped. After that it can't be canceled, and a return is a receipt.
 - **May a storefront tell how busy the others are?** It can. Listings and orders are numbered in one
@@ -40,7 +49,8 @@ SPEC.md is a short brief, so these were decided here. The owner may want them ot
 - Part of a listing's share stays free while it waits for its own confirmation, or for another of
   its items. It isn't lent to other listings.
 - An order is for one listing, and is canceled or shipped whole. Report each line of a cart under its
-  own reference. To reduce an order, report the smaller one and then cancel the first.
+  own reference. To reduce an order, take the smaller one's units off the display as for any sale,
+  report it, and then cancel the first.
 - An order for a paused listing is still recorded. One that's reported again after it's canceled
   stays canceled.
 - Breakage can't be more than what's on hand, and an order ships only if all its pieces are there.
@@ -54,6 +64,7 @@ SPEC.md is a short brief, so these were decided here. The owner may want them ot
   matters. Names, titles and notes have up to 200 characters in any language.
 - Account 1 is the seller's, and only `ADMIN_TOKEN` opens it. Asking for its token gets a 409. To end
   that token, change the setting and restart each copy of the server.
+- A request that's already under way when its token is replaced may still be saved.
 - Nothing is deleted. To retire a listing, pause it. It counts toward the 20,000 until it holds
   nothing.
 - A database from the first release is checked as it's upgraded. If its counts don't match its

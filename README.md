@@ -68,7 +68,8 @@ its own listings and orders.
 | `GET /healthz` | no token | |
 
 Lists other than the bottlenecks come in pages of up to 500 (`?limit=`). Pass a page's `next` as
-`?after=`. Send an `Idempotency-Key` header with a receipt or breakage, so that a retry counts once.
+`?after=`. Send an `Idempotency-Key` header with a receipt or breakage, so that a retry within a day
+counts once.
 
 Up to 20,000 listings can be on sale, each with up to 20 items and 1,000 pieces of each. The shelf
 holds up to a billion of an item, and an order has up to 100,000 units.
@@ -86,7 +87,7 @@ holds up to a billion of an item, and an order has up to 100,000 units.
   could be offered another unit. That the shares follow sales is only tested.
 - A confirmation is accepted exactly when it has the current revision and is no more than what's
   held. It leaves held the larger of what's displayed and what's offered.
-- Working out a division always ends.
+- Working out a division never loops forever.
 - An order lets go of no more held units than it takes.
 
 **Proved,** of the functions that work out an order's pieces (src/counts.stet):
@@ -118,10 +119,12 @@ Those checks count on each writer taking the shelf's lock. They can't tell who s
 or for which revision. And nothing here can tell whether a storefront has counted its unreported
 sales, or displays what it confirms.
 
-**Only tested:** that shares are in proportion to recent sales, after one unit each; the bottleneck
+**Only tested:** that shares and raises follow recent sales, after one unit each; the bottleneck
 ranking; that a division follows each change that needs one; that the routes accept valid requests,
 and reply with what was saved; loading and locking; who may call what; and that a storefront can't
 learn another's codes, titles or references. The tests include:
+- Generated shelves, on which the shares are compared with handing out one unit at a time, and the
+  bottlenecks with the offers.
 - Slow storefronts, played against separate books. They report sales late, lose replies, and
   sometimes oversell.
 - Each single fault that the simulator has during an order and during a cancellation, under
