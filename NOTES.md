@@ -1,29 +1,12 @@
 # Notes
 
 ## Open questions
-SPEC.md is a short brief, so these were decided here. The owner may want them otherwise.
+The ticket on steady offers left this open, so it was decided here. The owner may want it otherwise.
 
-- **What if a storefront reports more units than were held for its listing?** The sale has already
-  happened, so it's recorded, with the extra units marked `oversold`. It isn't refused. So one
-  mistaken order for 100,000 cuts every offer that shares its items to 0, until it's canceled.
-- **What is "recent"?** The last 14 days, counted from when each order was reported.
-- **What if a storefront never confirms a lower number?** Its listing keeps the stock, with no time
-  limit. The seller can take over its account with a new token, and confirm for it. Until then
-  the rest of its share of new stock is offered to nobody: with two listings, that was 450 of a
-  receipt of 1,000. It could be lent to the others, who would then have to confirm to give it back.
-- **Should breakage cut offers to fit beside an unconfirmed cut?** It doesn't. Two listings hold 10
-  each, one is paused, and 10 break. The other is still offered 10, so 20 may be on display until
-  the first confirms, and `free` shows -10. Cutting it too is safer, but stops its sales meanwhile.
-- **Should an order be reducible in place?** It isn't. The smaller order that replaces it counts as a
-  new sale, so it uses up that much of the listing's hold, or is marked `oversold`.
-- **When may a bundle's contents change?** Only while no stock is held for it, as when it's paused
-  and its storefront has confirmed zero. Otherwise an order could be for either version. An oversold
-  order that's reported after the change is still taken to be for the new contents.
-- **When do ordered pieces leave the shelf?** The brief has no such step, so the warehouse marks an
-  order as shipped. After that it can't be canceled, and a return is a receipt.
-- **May a storefront tell how busy the others are?** It can. Listings and orders are numbered in one
-  sequence for all of them, and its own offers move with their sales. Rule 6 is taken to be about
-  what's in their listings and orders.
+- **What does a change of settings do to a top-up that's under way?** It goes on, toward the new
+  share, even if `top_up_at` is lowered or `max_offer` is raised. Clearing `top_up_at` ends it, and
+  so does lowering `max_offer` to the offer or below. Giving a listing its first `top_up_at` begins
+  one only if its offer is at or below that number, even if it was still waiting for its share.
 
 ## Rules that must always hold
 1. I never newly advertise what I don't have: raised offers, broken down into their pieces, fit in
@@ -36,30 +19,60 @@ SPEC.md is a short brief, so these were decided here. The owner may want them ot
 6. A storefront never sees or changes another's listings or orders.
 7. What's on hand is what was received, less what was broken or shipped. What's ordered is the pieces
    of the open orders.
+8. No listing is ever offered more than its `max_offer`.
+9. A listing with a `top_up_at` is never raised outside a top-up.
+10. Stock doesn't sit idle while it's wanted. Once offers have settled and every cut is confirmed, no
+    listing on sale could have another unit, unless it's at its `max_offer` or between top-ups.
 
 ## Other rules
 - Offers follow a change within about a second, and follow aging sales within an hour. Pausing a
-  listing, or a loss that leaves too little for the offers, cuts them before the reply.
+  listing, lowering its `max_offer` below its offer, or a loss that leaves too little for the offers,
+  cuts them before the reply.
 - Every listing gets one unit while stock lasts, best sellers first and then oldest first. The rest
   goes in proportion to recent units sold, plus one: each further unit goes to the listing that has
   the fewest for its sales, in that same order in a tie. What a bundle can't use goes to the others.
+- A listing's share is what that gives it. It stops at its `max_offer`, or between top-ups at its
+  present offer, and the others go on. What nobody can take stays free.
+- A top-up begins whenever the offer is at or below `top_up_at`, for whatever reason, and ends when
+  the offer reaches its share. So one that ends on a small share above `top_up_at` isn't taken up
+  again when more stock arrives. Raising `max_offer` doesn't begin one.
+- "Recent" is the last 14 days, counted from when each order was reported.
 - If too little is free to bring every listing up to its share, it goes by the same rule, counting
   what each is already offered. So a listing with none is served first.
 - A canceled order isn't a sale. Its pieces become free for any listing.
 - Part of a listing's share stays free while it waits for its own confirmation, or for another of
   its items. It isn't lent to other listings.
+- A listing whose storefront never confirms a lower number keeps the stock, with no time limit. The
+  seller can take over its account with a new token, and confirm for it.
+- Breakage doesn't cut offers to fit beside an unconfirmed cut. If two listings hold 10 each, one is
+  paused and 10 break, the other is still offered 10, and `free` shows -10 until the first confirms.
+- A bundle's contents change only while no stock is held for it. An oversold order that's reported
+  after the change is taken to be for the new contents.
+- An order for more units than were held for its listing is recorded, with the extra units marked
+  `oversold`. So a mistaken one can cut every offer that shares its items to 0, until it's canceled.
 - An order is for one listing, and is canceled or shipped whole. Report each line of a cart under its
   own reference. To reduce an order, take the smaller one's units off the display as for any sale,
-  report it, and then cancel the first.
+  report it, and then cancel the first. The smaller one counts as a new sale, so it uses up that much
+  of the listing's hold, or is marked `oversold`.
+- Ordered pieces leave the shelf when the warehouse marks the order as shipped. After that it can't
+  be canceled, and a return is a receipt.
 - An order for a paused listing is still recorded. One that's reported again after it's canceled
   stays canceled.
 - Breakage can't be more than what's on hand, and an order ships only if all its pieces are there.
   The warehouse chooses which orders go first in a shortage.
 - An item limits a listing if, as the stock is divided, too few are left when the listing's turn for
-  another unit comes. If several of its items are short by then, each counts. So every listing on
-  sale has a limiting item, even when stock is plentiful.
-- The bottlenecks go by each listing's share, as if every cut had been confirmed.
+  another unit comes. If several of its items are short by then, each counts. A listing whose
+  share reaches its `max_offer` is limited by nothing, though it counts as using its items. Every
+  other listing on sale has a limiting item, even when stock is plentiful.
+- The bottlenecks go by the shares that listings would have if all were topping up, and every cut
+  had been confirmed.
 - The bottlenecks leave out paused listings, and items that only one listing on sale contains.
+- An item is in the shortfalls if less of it is available than it would take for every listing that
+  isn't paused to have its `max_offer`, or one unit if it has none. It needn't be shared, or in any
+  listing.
+- A storefront can tell how busy the others are. Listings and orders are numbered in one sequence for
+  all of them, and its own offers move with their sales. Rule 6 is about what's in their listings and
+  orders.
 - SKUs, listing codes and order references are 1 to 100 ASCII characters with no spaces, and case
   matters. Names, titles and notes have up to 200 characters in any language.
 - Account 1 is the seller's, and only `ADMIN_TOKEN` opens it. Asking for its token gets a 409. To end
