@@ -162,5 +162,15 @@ pub Migrations is db.Schema {
         alter table account add constraint admin_has_no_stored_token check (id <> 1 or token_hash is null)
         """,
     ).ignorable(),
+
+    // An older build would offer more than this, so every one of its divisions would be refused.
+    db.step(
+      "add_max_offer",
+      """
+        alter table listing
+          add column max_offer bigint check (max_offer between 1 and 1000000),
+          add constraint offer_is_within_its_maximum check (offered <= max_offer)
+        """,
+    ).block_rollback(),
   ]
 }

@@ -149,6 +149,14 @@ test "an offer is never above what's held, and a paused listing has none" {
   })
 }
 
+test "an offer is never above its maximum" {
+  with_shelf(() => {
+    expect refusal(["update listing set max_offer = 2"]) == invalid
+    expect refusal(["update listing set max_offer = 0, offered = 0"]) == invalid
+    expect refusal(["update listing set max_offer = 2, offered = 2"]) is none
+  })
+}
+
 test "held stock is let go only for a confirmation or an order, and only as far as that says" {
   with_shelf(() => {
     expect scene.set_paused(1, true).int_at("offer.held") == 3

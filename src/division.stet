@@ -8,6 +8,7 @@ import server/db { Tx }
 import server/http
 import server/jobs_sql
 import ./access { Survey, Turn }
+import ./limits { Limits }
 import ./offers { Listing, Offer }
 import ./pieces { ItemId, Pieces, Stock }
 
@@ -75,6 +76,7 @@ data ListingRow is Row {
   is_paused: Bool,
   sales: Size,
   offer: Offer,
+  limits: Limits,
   item_ids: List<ItemId>,
   pieces: List<Pieces>,
 }
@@ -83,7 +85,8 @@ data Available is Row { id: ItemId, pieces: Int }
 
 pub fn load(edit tx: Tx, survey: Survey) -> Shelf {
   rows = tx.all<ListingRow>("""
-    select listing.id, is_paused, offered, held, revision, item_ids, pieces, coalesce(sales, 0) as sales
+    select listing.id, is_paused, offered, held, revision, max_offer, item_ids, pieces,
+      coalesce(sales, 0) as sales
     from {survey.listings_in_play()}
       join (
         select listing_id, array_agg(item_id) as item_ids, array_agg(pieces) as pieces
@@ -104,6 +107,7 @@ pub fn load(edit tx: Tx, survey: Survey) -> Shelf {
     sales: row.sales,
     is_paused: row.is_paused,
     offer: row.offer,
+    limits: row.limits,
   })
 
   Shelf { listings, available: Stock { counts: Map.of(available, item => (item.id, item.pieces)) } }

@@ -1,6 +1,7 @@
 // What each storefront sells. A single, a two-for-one and a gift bundle differ only in their
 // contents.
 import error
+import format { Flat }
 import json { Json }
 import sql { Row }
 import server/db { Page, Tx }
@@ -11,6 +12,7 @@ import server/verbs { Verbs }
 import ./access { Caller, Listings, Seller, Storefront, Turn }
 import ./division
 import ./fields { Code, Name, Paging }
+import ./limits { Limits }
 import ./offers { Offer }
 import ./pieces { Pieces }
 
@@ -53,6 +55,7 @@ data Listing is Json, Row {
   title: Text,
   contents: json.AsText<List<Part>>,
   is_paused: Bool,
+  limits: Flat<Limits>,
   offer: Offer,
   last_displayed: Int?,
   confirmed_at: Moment?,
@@ -82,7 +85,13 @@ fn show_listing(caller: Caller, edit tx: Tx, id: Int) -> Listing {
 
 // ## Adding
 
-data NewListing is Json { storefront_id: Int, code: Code, title: Name, contents: Contents }
+data NewListing is Json {
+  storefront_id: Int,
+  code: Code,
+  title: Name,
+  contents: Contents,
+  limits: Flat<Limits>,
+}
 
 fn add_listing(seller: Seller, edit tx: Tx, new: NewListing) -> Created<Listing> {
   turn = access.take_turn(edit tx)
@@ -94,8 +103,8 @@ fn add_listing(seller: Seller, edit tx: Tx, new: NewListing) -> Created<Listing>
   }
 
   added = tx.execute_one<Int>("""
-    insert into {access.all_listings(turn)} (storefront_id, code, title)
-    values ({new.storefront_id}, {new.code}, {new.title})
+    insert into {access.all_listings(turn)} (storefront_id, code, title, max_offer)
+    values ({new.storefront_id}, {new.code}, {new.title}, {new.limits.value.max_offer})
     on conflict (storefront_id, code) do nothing returning id
     """)
   id = added else fail error.conflict("That storefront already has that code.", code: "code_taken")
@@ -119,7 +128,7 @@ fn add_parts(edit tx: Tx, turn: Turn, listing_id: Int, contents: Contents) {
 
 // ## Changing
 
-data Settings is Json, Row { title: Name, is_paused: Bool }
+data Settings is Json, Row { title: Name, is_paused: Bool, limits: Flat<Limits> }
 data Saved is Row { settings: Settings, offer: Offer }
 
 fn change_listing(seller: Seller, edit tx: Tx, id: Int, patch: http.Patch<Settings>) -> Listing {
@@ -128,13 +137,19 @@ fn change_listing(seller: Seller, edit tx: Tx, id: Int, patch: http.Patch<Settin
   Saved { settings: before, offer } =
     error.found(tx.one<Saved>("select * from {listings} where id = {id}"))
   after = patch.applied_to(before)
-  offered = if after.is_paused { offer.paused().offered } else { offer.offered }
+  limits = after.limits.value
+  offered = if after.is_paused { offer.paused().offered } else { offer.within(limits).offered }
   tx.must_change("""
-    update {listings} set title = {after.title}, is_paused = {after.is_paused}, offered = {offered}
+    update {listings}
+    set title = {after.title}, is_paused = {after.is_paused}, max_offer = {limits.max_offer},
+      offered = {offered}
     where id = {id}
     """)
   if before.is_paused and not after.is_paused { check_quota(edit tx, turn) }
-  if after.is_paused != before.is_paused { division.request(edit tx, turn) }
+  if after.is_paused != before.is_paused or limits != before.limits.value {
+    division.request(edit tx, turn)
+  }
+
   show_listing(http.caller_of_staff(seller), edit tx, id)
 }
 

@@ -14,6 +14,8 @@
 // 5. A loss cuts the offers at once: division.after_loss, and offers_fit_the_stock.
 // 6. Storefronts are kept apart: access.stet, and tests that try each route.
 // 7. The counts follow the records: counts_match_the_records.
+// 8. No offer is above its maximum: the claims of offers.revise and Offer.within, and
+//    offer_is_within_its_maximum.
 
 import cores
 import keys

@@ -4,6 +4,7 @@ part proofs/offers
 import json { Json }
 import sql { Row }
 import ./levels { Demand }
+import ./limits { Limits }
 import ./pieces { Contents, ItemId, Stock }
 import ./shares
 
@@ -45,6 +46,14 @@ pub fn Offer.paused(self) -> Offer {
   @changed_to(0)
 }
 
+// Like any cut, this lets go of nothing until the storefront confirms.
+pub fn Offer.within(self, limits: Limits) -> Offer {
+  claim result.offered == min(@offered, limits.max_offer else @offered)
+  claim result.held == @held and result.revision == @revision
+
+  @changed_to(min(@offered, limits.most()))
+}
+
 pub type Refusal = wrong_revision | more_than_held
 
 // The storefront has applied `revision`, and is displaying `displayed`. An earlier revision frees
@@ -61,7 +70,19 @@ pub fn Offer.confirmed(self, revision: Int, displayed: Size) -> Offer {
   Offer { ..self, held: max(displayed, @offered) }
 }
 
-pub data Listing { id: Int, contents: Contents, sales: Size, is_paused: Bool, offer: Offer }
+pub data Listing {
+  id: Int,
+  contents: Contents,
+  sales: Size,
+  is_paused: Bool,
+  offer: Offer,
+  limits: Limits = Limits {},
+}
+
+// The listing stops here as stock is divided.
+fn Listing.most(self) -> Int {
+  if @is_paused { 0 } else { @limits.most() }
+}
 
 spec fn pieces_in(listing: Listing, item: ItemId) -> Int { listing.contents.get(item) else 0 }
 
@@ -82,6 +103,10 @@ spec fn follows(before: Listing, after: Listing) -> Bool {
     and after.offer.revision == before.offer.revision + min(raised_by, 1)
 }
 
+spec fn has_enough(listing: Listing) -> Bool {
+  listing.is_paused or listing.limits.max_offer is some(most) and listing.offer.offered == most
+}
+
 // The pieces of an item that the first `count` listings take, if each has its `units`.
 spec fn pieces_for(listings: [Listing], units: [Int], count: Int, item: ItemId) -> Int {
   range_list(0, min(count, listings.size))
@@ -96,6 +121,10 @@ pub fn revise(listings: [Listing], available: Stock) -> List<Listing> {
   claim every at in 0..listings.size { follows(listings[at], result[at]) }
   claim every listing in result {
     if listing.is_paused { listing.offer.offered == 0 }
+  }
+
+  claim every listing in result {
+    if listing.limits.max_offer is some(most) { listing.offer.offered <= most }
   }
 
   // What's newly held, and so what's newly offered, fits in the stock that was free.
@@ -124,10 +153,10 @@ pub fn revise(listings: [Listing], available: Stock) -> List<Listing> {
   }
 
   // No stock is stuck. Unless a cut awaits confirmation, no listing on sale could have another
-  // unit.
+  // unit that it wants.
   claim if every listing in result { listing.offer.held == listing.offer.offered } {
     every listing in result {
-      listing.is_paused or any item, pieces in listing.contents {
+      has_enough(listing) or any item, pieces in listing.contents {
         available.count(item) - offered_pieces(result, item) < pieces
       }
     }
@@ -208,25 +237,22 @@ fn free_stock(listings: [Listing], available: Stock) -> Stock {
 fn fair_shares(listings: [Listing], available: Stock) -> List<Int> {
   claim uses_up(listings, available, result)
 
-  most = listings.map(listing => if listing.is_paused { 0 } else { Int.max_value() })
+  most = listings.map(listing => listing.most())
   divide_among(listings, available, List.filled(listings.size, 0), most)
 }
 
-// The shares fit in the stock, and leave too little for any listing on sale to have another unit.
+// The shares fit in the stock, and leave too little for any listing to have another unit, unless it
+// has stopped at its most.
 spec fn uses_up(listings: [Listing], available: Stock, fair: [Int]) -> Bool {
   fair.size == listings.size
     and every item: ItemId {
       pieces_for(listings, fair, listings.size, item) <= max(available.count(item), 0)
     }
     and every at, listing in listings {
-      if listing.is_paused {
-        fair[at] == 0
-      } else {
-        fair[at] >= 0
-          and (fair[at] == Int.max_value() or any item, pieces in listing.contents {
-            available.count(item) - pieces_for(listings, fair, listings.size, item) < pieces
-          })
-      }
+      0 <= fair[at] <= listing.most()
+        and (fair[at] == listing.most() or any item, pieces in listing.contents {
+          available.count(item) - pieces_for(listings, fair, listings.size, item) < pieces
+        })
     }
 }
 

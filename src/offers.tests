@@ -44,6 +44,12 @@ test "a paused listing is offered nothing, and has no share" {
     == [Offer { offered: 0, held: 4, revision: 1 }, settled(6)]
 }
 
+test "a listing stops at its maximum, and what nobody can take stays free" {
+  best = Listing { ..single(99), limits: Limits { max_offer: 4 } }
+  expect offers_after([best, single(0)], 50) == [settled(4), settled(46)]
+  expect offers_after([best, best], 50) == [settled(4), settled(4)]
+}
+
 // ## Generated shelves
 
 type FewPieces = Int where 1 <= it <= 3

@@ -49,17 +49,23 @@ pub fn contents_json(contents: [(Int, Int)]) -> Text {
   "[{parts.join(",")}]"
 }
 
-pub fn post_listing(shop: Account, code: Str, contents: [(Int, Int)]) -> Reply {
+// `settings` has more of the body's members, such as `"max_offer":5`.
+pub fn post_listing(shop: Account, code: Str, contents: [(Int, Int)], settings: Str = "") -> Reply {
+  more = if settings.is_empty() { "" } else { ",{settings}" }
   seller().post(
     "/listings",
     """
-      \{"storefront_id":{shop.id},"code":"{code}","title":"{code}","contents":{contents_json(contents)}}
+      \{"storefront_id":{shop.id},"code":"{code}","title":"{code}","contents":{contents_json(contents)}{more}}
       """,
   )
 }
 
-pub fn add_listing(shop: Account, code: Str, contents: [(Int, Int)]) -> Int {
-  post_listing(shop, code, contents).int_at("id")
+pub fn add_listing(shop: Account, code: Str, contents: [(Int, Int)], settings: Str = "") -> Int {
+  post_listing(shop, code, contents, settings).int_at("id")
+}
+
+pub fn change(listing: Int, settings: Str) -> Reply {
+  seller().patch("/listings/{listing}", "\{{settings}}")
 }
 
 pub fn add_storefronts() -> (Account, Account) {
@@ -88,8 +94,8 @@ pub fn confirm(shop: Account, listing: Int, displayed: Int) -> Reply {
 }
 
 // Adds a listing, and waits for its first offer.
-pub fn open_listing(shop: Account, code: Str, contents: [(Int, Int)]) -> Int {
-  id = add_listing(shop, code, contents)
+pub fn open_listing(shop: Account, code: Str, contents: [(Int, Int)], settings: Str = "") -> Int {
+  id = add_listing(shop, code, contents, settings)
   wait_for_division()
   id
 }

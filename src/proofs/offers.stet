@@ -67,7 +67,7 @@ proof fn nothing_is_stuck(listings: [Listing], revised: [Listing], available: St
 
   claim if every listing in revised { listing.offer.held == listing.offer.offered } {
     every listing in revised {
-      listing.is_paused or any item, pieces in listing.contents {
+      has_enough(listing) or any item, pieces in listing.contents {
         available.count(item) - offered_pieces(revised, item) < pieces
       }
     }
