@@ -19,12 +19,13 @@ pub fn add_routes(edit router: http.Router<Text>) {
 // keeps from having another unit.
 data Bottleneck { item_id: ItemId, used_by: Int = 0, limited: List<Int> = [] }
 
-// Paused listings don't count. An item is shared if at least two of the others contain it.
+// Paused listings don't count. An item is shared if at least two of the others contain it. A
+// listing that reaches its maximum has no turn at which an item could stop it.
 fn ranked(shelf: Shelf) -> List<Bottleneck> {
   listings = shelf.listings.filter(listing => not listing.is_paused)
   filled = levels.fill(
     shelf.available,
-    listings.map(listing => listing.demand(has: 0, most: Int.max_value())),
+    listings.map(listing => listing.demand(has: 0, most: listing.limits.most())),
   )
 
   var by_item = Map<ItemId, Bottleneck>()

@@ -1,3 +1,4 @@
+import ./limits { Limits }
 import ./offers { Listing, Offer }
 import ./pieces { Stock }
 
@@ -50,17 +51,37 @@ test "soap that's too little for another large pack doesn't limit the gifts" {
   ]
 }
 
+test "a listing that reaches its maximum is limited by nothing, even by taking the last piece" {
+  var shelf = shelf_of([(soap, 10)], [[soap], [soap]])
+  shelf.listings[0].limits.max_offer = 6
+  expect ranked(shelf) == [Bottleneck { item_id: soap, used_by: 2, limited: [0, 1] }]
+
+  shelf.listings[0].limits.max_offer = 5
+  expect ranked(shelf) == [Bottleneck { item_id: soap, used_by: 2, limited: [1] }]
+
+  shelf.listings[1].limits.max_offer = 5
+  expect ranked(shelf) == []
+}
+
 // ## Generated shelves
 
 type FewItems = Int where 0 <= it <= 3
 type FewPieces = Int where 1 <= it <= 8
+type FewUnits = Int where 1 <= it <= 20
 type Count = Int where -2 <= it <= 60
-data Drawn { first: (FewItems, FewPieces), more: List<(FewItems, FewPieces)>, sales: u8 }
+
+data Drawn {
+  first: (FewItems, FewPieces),
+  more: List<(FewItems, FewPieces)>,
+  sales: u8,
+  max_offer: FewUnits?,
+}
 
 fn Drawn.listing(self, id: Int) -> Listing {
   var contents: pieces.Contents = Map()
   for (item, count) in [@first] + @more.first_items(2) { contents[item] = count }
-  Listing { id, contents, sales: @sales, is_paused: false, offer: Offer {} }
+  limits = Limits { max_offer: @max_offer.map(most => limits.MaxOffer(most)) }
+  Listing { id, contents, sales: @sales, is_paused: false, offer: Offer {}, limits }
 }
 
 // Where a listing that has `units` stands in the line for another, as NOTES.md gives it.
@@ -89,7 +110,7 @@ test "an item limits the listings whose next unit the offers ahead of it leave n
         }
       }
 
-      left < listing.contents[item]
+      left < listing.contents[item] and listing.limits.max_offer != listing.offer.offered
     })
 
     named = report.filter(entry => entry.item_id == item).flat_map(entry => entry.limited)
