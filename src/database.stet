@@ -172,5 +172,25 @@ pub Migrations is db.Schema {
           add constraint offer_is_within_its_maximum check (offered <= max_offer)
         """,
     ).block_rollback(),
+    db.step(
+      "add_top_ups",
+      """
+        alter table listing
+          add column top_up_at bigint check (top_up_at between 0 and 999999),
+          add column is_mid_top_up boolean not null default false,
+          add constraint tops_up_below_its_maximum check (top_up_at < max_offer),
+          add constraint top_up_has_a_setting check (not is_mid_top_up or top_up_at is not null)
+        """,
+    ).block_rollback(),
+
+    // Outside a top-up, a listing can't be marked as in one either.
+    db_rules.on_update(
+      "raised_only_in_a_top_up",
+      "listing",
+      """
+        old.is_mid_top_up or (old.offered <= old.top_up_at) is true
+          or (not new.is_mid_top_up and (new.offered <= old.offered or old.top_up_at is null))
+        """,
+    ),
   ]
 }

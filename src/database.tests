@@ -157,6 +157,28 @@ test "an offer is never above its maximum" {
   })
 }
 
+test "a listing with a top_up_at is raised only in a top-up, which begins only when it's low" {
+  with_shelf(() => {
+    expect scene.change(1, `"top_up_at":2`).status() == 200
+    expect scene.record(2, "receipts", 2).status() == 200
+    kill()  // before it divides them
+
+    rule = "raised_only_in_a_top_up"
+    raise: sql.Statement =
+      "update listing set offered = offered + 1, held = held + 1, revision = revision + 1"
+    expect_refused(rule, [raise])
+    expect_refused(rule, ["update listing set is_mid_top_up = true"])
+    expect_refused(rule, ["update listing set top_up_at = 3", raise, raise])
+    expect refusal(["update listing set top_up_at = 3, max_offer = 3"]) == invalid
+    expect refusal([
+      "update listing set top_up_at = 3",
+      "update listing set is_mid_top_up = true",
+      raise,
+      raise,
+    ]) is none
+  })
+}
+
 test "held stock is let go only for a confirmation or an order, and only as far as that says" {
   with_shelf(() => {
     expect scene.set_paused(1, true).int_at("offer.held") == 3

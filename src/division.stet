@@ -62,7 +62,10 @@ fn divide(edit tx: Tx, turn: Turn) {
   Shelf { listings, available } = load(edit tx, turn.survey())
   var changed = List<Listing>()
   for at, listing in offers.revise(listings, available) {
-    if listing.offer != listings[at].offer { changed.push(listing) }
+    before = listings[at]
+    if listing.offer != before.offer or listing.is_mid_top_up != before.is_mid_top_up {
+      changed.push(listing)
+    }
   }
 
   save_offers(edit tx, turn, changed)
@@ -77,6 +80,7 @@ data ListingRow is Row {
   sales: Size,
   offer: Offer,
   limits: Limits,
+  is_mid_top_up: Bool,
   item_ids: List<ItemId>,
   pieces: List<Pieces>,
 }
@@ -85,8 +89,8 @@ data Available is Row { id: ItemId, pieces: Int }
 
 pub fn load(edit tx: Tx, survey: Survey) -> Shelf {
   rows = tx.all<ListingRow>("""
-    select listing.id, is_paused, offered, held, revision, max_offer, item_ids, pieces,
-      coalesce(sales, 0) as sales
+    select listing.id, is_paused, offered, held, revision, max_offer, top_up_at, is_mid_top_up,
+      item_ids, pieces, coalesce(sales, 0) as sales
     from {survey.listings_in_play()}
       join (
         select listing_id, array_agg(item_id) as item_ids, array_agg(pieces) as pieces
@@ -108,6 +112,7 @@ pub fn load(edit tx: Tx, survey: Survey) -> Shelf {
     is_paused: row.is_paused,
     offer: row.offer,
     limits: row.limits,
+    is_mid_top_up: row.is_mid_top_up,
   })
 
   Shelf { listings, available: Stock { counts: Map.of(available, item => (item.id, item.pieces)) } }
@@ -116,22 +121,30 @@ pub fn load(edit tx: Tx, survey: Survey) -> Shelf {
 fn save_offers(edit tx: Tx, turn: Turn, changed: [Listing]) {
   if changed.is_empty() { return }
 
-  Columns { ids, offered, held, revisions } = columns_of(changed)
+  Columns { ids, offered, held, revisions, mid_top_up } = columns_of(changed)
   tx.execute("""
-    update {access.all_listings(turn)} set (offered, held, revision) = (
-      select ({offered}::bigint[])[place], ({held}::bigint[])[place], ({revisions}::bigint[])[place]
+    update {access.all_listings(turn)} set (offered, held, revision, is_mid_top_up) = (
+      select ({offered}::bigint[])[place], ({held}::bigint[])[place], ({revisions}::bigint[])[place],
+        ({mid_top_up}::boolean[])[place]
       from (select width_bucket(listing.id, {ids}::bigint[]) as place) found)
     where id = any({ids})
     """)
 }
 
-data Columns { ids: List<Int>, offered: List<Size>, held: List<Size>, revisions: List<Size> }
+data Columns {
+  ids: List<Int>,
+  offered: List<Size>,
+  held: List<Size>,
+  revisions: List<Size>,
+  mid_top_up: List<Bool>,
+}
 
 spec fn Columns.has_at(self, at: Int, listing: Listing) -> Bool {
   @ids.get(at) == some(listing.id)
     and @offered.get(at) == some(listing.offer.offered)
     and @held.get(at) == some(listing.offer.held)
     and @revisions.get(at) == some(listing.offer.revision)
+    and @mid_top_up.get(at) == some(listing.is_mid_top_up)
 }
 
 fn columns_of(listings: [Listing]) -> Columns {
@@ -141,11 +154,14 @@ fn columns_of(listings: [Listing]) -> Columns {
     any at in 0..listings.size { result.has_at(at, listing) }
   }
 
-  rows = listings.map(listing => (listing.id, listing.offer)).sorted_by(((id, _)) => id)
+  rows = listings
+    .map(listing => (listing.id, listing.offer, listing.is_mid_top_up))
+    .sorted_by(((id, _, _)) => id)
   Columns {
-    ids: rows.map(((id, _)) => id),
-    offered: rows.map(((_, offer)) => offer.offered),
-    held: rows.map(((_, offer)) => offer.held),
-    revisions: rows.map(((_, offer)) => offer.revision),
+    ids: rows.map(((id, _, _)) => id),
+    offered: rows.map(((_, offer, _)) => offer.offered),
+    held: rows.map(((_, offer, _)) => offer.held),
+    revisions: rows.map(((_, offer, _)) => offer.revision),
+    mid_top_up: rows.map(((_, _, is_mid_top_up)) => is_mid_top_up),
   }
 }

@@ -16,6 +16,9 @@
 // 7. The counts follow the records: counts_match_the_records.
 // 8. No offer is above its maximum: the claims of offers.revise and Offer.within, and
 //    offer_is_within_its_maximum.
+// 9. Raises wait for a top-up: the claims of offers.revise, and raised_only_in_a_top_up.
+// 10. Stock that's wanted isn't idle: the claims of offers.revise, and tests that a division
+//     follows each change.
 
 import cores
 import keys

@@ -77,11 +77,16 @@ pub data Listing {
   is_paused: Bool,
   offer: Offer,
   limits: Limits = Limits {},
+  is_mid_top_up: Bool = false,
 }
+
+fn Listing.is_topping_up(self) -> Bool { @limits.is_topping_up(@offer.offered, @is_mid_top_up) }
 
 // The listing stops here as stock is divided.
 fn Listing.most(self) -> Int {
-  if @is_paused { 0 } else { @limits.most() }
+  if @is_paused { return 0 }
+  if @limits.top_up_at is none or @is_topping_up() { return @limits.most() }
+  min(@offer.offered, @limits.most())
 }
 
 spec fn pieces_in(listing: Listing, item: ItemId) -> Int { listing.contents.get(item) else 0 }
@@ -94,17 +99,33 @@ spec fn offered_pieces(listings: [Listing], item: ItemId) -> Int {
   listings.sum(listing => listing.offer.offered * pieces_in(listing, item))
 }
 
-// Only the offer differs. No held stock is let go, and each newly offered unit is newly held, under
-// a new revision.
+// Only the offer and its top-up differ. No held stock is let go, and each newly offered unit is
+// newly held, under a new revision.
 spec fn follows(before: Listing, after: Listing) -> Bool {
   raised_by = max(after.offer.offered - before.offer.offered, 0)
-  identical(after, Listing { ..before, offer: after.offer })
+  identical(after, Listing { ..before, offer: after.offer, is_mid_top_up: after.is_mid_top_up })
     and after.offer.held == before.offer.held + raised_by
     and after.offer.revision == before.offer.revision + min(raised_by, 1)
 }
 
+spec fn is_between_top_ups(listing: Listing) -> Bool {
+  listing.limits.top_up_at is some(low)
+    and listing.offer.offered > low
+    and not listing.is_mid_top_up
+}
+
+// A top-up goes on exactly as long as the offer is short of its share.
+spec fn tracks_top_up(before: Listing, after: Listing, share: Int) -> Bool {
+  after.is_mid_top_up
+    == (before.limits.top_up_at is not none
+      and not is_between_top_ups(before)
+      and after.offer.offered < share)
+}
+
 spec fn has_enough(listing: Listing) -> Bool {
-  listing.is_paused or listing.limits.max_offer is some(most) and listing.offer.offered == most
+  listing.is_paused
+    or is_between_top_ups(listing)
+    or listing.limits.max_offer is some(most) and listing.offer.offered == most
 }
 
 // The pieces of an item that the first `count` listings take, if each has its `units`.
@@ -125,6 +146,14 @@ pub fn revise(listings: [Listing], available: Stock) -> List<Listing> {
 
   claim every listing in result {
     if listing.limits.max_offer is some(most) { listing.offer.offered <= most }
+  }
+
+  claim every at, listing in listings {
+    if is_between_top_ups(listing) { result[at].offer.offered <= listing.offer.offered }
+  }
+
+  claim every at, share in fair_shares(listings, available) {
+    tracks_top_up(listings[at], result[at], share)
   }
 
   // What's newly held, and so what's newly offered, fits in the stock that was free.
@@ -170,6 +199,7 @@ pub fn revise(listings: [Listing], available: Stock) -> List<Listing> {
   for at, listing in listings {
     invariant revised.size == at
     invariant every done in 0..at { follows(listings[done], revised[done]) }
+    invariant every done in 0..at { tracks_top_up(listings[done], revised[done], fair[done]) }
     invariant every done in revised {
       if done.is_paused { done.offer.offered == 0 }
     }
@@ -214,7 +244,8 @@ pub fn revise(listings: [Listing], available: Stock) -> List<Listing> {
 
     free.set_aside(listing.contents, raised_by)
     unoffered.set_aside(listing.contents, offer.offered)
-    revised.push(Listing { ..listing, offer })
+    is_mid_top_up = listing.is_topping_up() and offer.offered < fair[at]
+    revised.push(Listing { ..listing, offer, is_mid_top_up })
   }
 
   proof nothing_is_stuck(listings, revised, available, fair)
