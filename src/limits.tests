@@ -115,7 +115,9 @@ test "with plenty of stock, only a listing that runs low is raised" {
 
     listings = [a, b, open_listing(naver, "C", [(soap, 2)], `"max_offer":30`)]
     expect offered(listings) == [50, 50, 30] and item_count(soap, "free") == 840
-    expect seller().get("/bottlenecks").int_at("items.size") == 0
+    for path in ["/bottlenecks", "/shortfalls"] {
+      expect seller().get(path).int_at("items.size") == 0
+    }
 
     _ = report(naver, "N-1", a, 39)
     wait_for_division()

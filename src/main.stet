@@ -35,6 +35,7 @@ import ./division
 import ./items
 import ./listings
 import ./orders
+import ./shortfalls
 
 fn add_routes(edit router: http.Router<Text>) {
   accounts.add_routes(edit router)
@@ -42,6 +43,7 @@ fn add_routes(edit router: http.Router<Text>) {
   listings.add_routes(edit router)
   orders.add_routes(edit router)
   bottlenecks.add_routes(edit router)
+  shortfalls.add_routes(edit router)
   router.background(division.run_when_requested)
   router.background(division.request_hourly)
   router.health("/healthz", () => true)

@@ -592,7 +592,7 @@ fn set_up_storefront(name: Str) -> Customer {
     people: [shop.client],
     staff: [seller(), warehouse],
     refused: [
-      (warehouse, "GET /accounts /bottlenecks"),
+      (warehouse, "GET /accounts /bottlenecks /shortfalls"),
       (
         warehouse,
         "POST PUT PATCH DELETE /* except /items/:id/receipts /items/:id/breakage /orders/:id/ship",
@@ -611,6 +611,7 @@ fn set_up_storefront(name: Str) -> Customer {
       "/accounts/*",
       "/items/*",
       "/bottlenecks",
+      "/shortfalls",
       "POST /listings",
       "PATCH /listings/:id",
       "PUT /listings/:id/contents",
