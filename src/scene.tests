@@ -82,6 +82,14 @@ pub fn offered(listings: [Int]) -> List<Int> {
 
 pub fn item_count(item: Int, name: Str) -> Int { seller().get("/items/{item}").int_at(name) }
 
+// Each shortfall's item, and what's needed, available and short of it.
+pub fn shortfalls(query: Str = "") -> List<List<Int>> {
+  page = seller().get("/shortfalls{query}")
+  List.filled_by(page.int_at("items.size"), at => {
+    ["item_id", "needed", "available", "short"].map(name => page.int_at("items.{at}.{name}"))
+  })
+}
+
 pub fn confirm_at(shop: Account, listing: Int, revision: Int, displayed: Int) -> Reply {
   body = json.object().put("revision", revision).put("displayed", displayed).finish()
   shop.client.post("/listings/{listing}/confirmations", body)

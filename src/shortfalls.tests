@@ -5,21 +5,13 @@ import ./database
 import ./main
 import ./scene {
   add_account, add_item, add_listing, offered, open_listing, record, report, seller, set_paused,
-  wait_for_division,
+  shortfalls, wait_for_division,
 }
 
 with scenarios
 with keys.Keys, keys.KeyChecks = scene.test_keys()
 
 fn with_server(steps: fn()) { test_db.run(main.main, database.Migrations.steps, steps) }
-
-// Each entry's item, and what's needed, available and short of it.
-fn listed(query: Str = "") -> List<List<Int>> {
-  page = seller().get("/shortfalls{query}")
-  List.filled_by(page.int_at("items.size"), at => {
-    ["item_id", "needed", "available", "short"].map(name => page.int_at("items.{at}.{name}"))
-  })
-}
 
 // Each bottleneck's SKU, and the listings that it limits.
 fn bottlenecks() -> List<Text> {
@@ -52,7 +44,7 @@ test "gifts that are between top-ups still show that their box is short" {
     expect offered(gifts) == [11, 5]
     expect seller().get("/listings/{gifts[1]}").int_at("offer.held") == 15
     expect bottlenecks() == ["BOX [1,2]"]
-    expect listed() == [[box, 40, 16, 24]]
+    expect shortfalls() == [[box, 40, 16, 24]]
   })
 }
 
@@ -60,13 +52,13 @@ test "an oversold item is short even if no listing wants it, and only the seller
   with_server(() => {
     (naver, towel) = (add_account("Naver", "storefront"), add_item("TOWEL", 3))
     single = open_listing(naver, "SINGLE", [(towel, 1)])
-    expect listed() == []
+    expect shortfalls() == []
 
     _ = report(naver, "N-1", single, 5)
-    expect listed() == [[towel, 1, -2, 3]]
+    expect shortfalls() == [[towel, 1, -2, 3]]
 
     _ = set_paused(single, true)
-    expect listed() == [[towel, 0, -2, 2]]
+    expect shortfalls() == [[towel, 0, -2, 2]]
 
     expect naver.client.get("/shortfalls").status() == 403
     expect add_account("민준", "warehouse").client.get("/shortfalls").status() == 403
@@ -79,17 +71,17 @@ test "just enough isn't short, and a paused listing needs nothing though it hold
     (naver, soap) = (add_account("Naver", "storefront"), add_item("SOAP", 32))
     pair = open_listing(naver, "PAIR", [(soap, 2)], `"top_up_at":7`)
     pack = open_listing(naver, "PACK", [(soap, 3)], `"max_offer":10`)
-    expect listed() == []
+    expect shortfalls() == []
 
     large = open_listing(naver, "LARGE", [(soap, 1_000)], `"max_offer":1000000`)
-    expect listed() == [[soap, 1_000_000_032, 32, 1_000_000_000]]
+    expect shortfalls() == [[soap, 1_000_000_032, 32, 1_000_000_000]]
 
     _ = set_paused(large, true)
     _ = scene.confirm(naver, pair, 0)
     _ = record(soap, "breakage", 1)
     wait_for_division()
-    expect listed() == [[soap, 32, 31, 1]]
-    expect set_paused(pack, true).int_at("offer.held") > 0 and listed() == []
+    expect shortfalls() == [[soap, 32, 31, 1]]
+    expect set_paused(pack, true).int_at("offer.held") > 0 and shortfalls() == []
   })
 }
 
@@ -102,9 +94,9 @@ test "the shortfalls come in pages, in order of item" {
       "GIFT",
       ids[..4].reversed().map(id => (id, 3)),
     )
-    expect listed("?limit=2") == [[1, 3, 0, 3], [3, 3, 2, 1]]
+    expect shortfalls("?limit=2") == [[1, 3, 0, 3], [3, 3, 2, 1]]
 
     next = seller().get("/shortfalls?limit=2").text_at("next")
-    expect listed("?limit=2&after={next}") == [[4, 3, 1, 2]]
+    expect shortfalls("?limit=2&after={next}") == [[4, 3, 1, 2]]
   })
 }
