@@ -298,6 +298,17 @@ test "the tally starts from the rows that the first release left" {
   })
 }
 
+test "an older listing has no max_offer or top_up_at, and is raised as it was" {
+  test_db.run(main.main, Migrations.steps[..first_release], inserts: [old_rows], () => {
+    expect scene.change(1, `"title":"비누"`).contains(`"max_offer":null,"top_up_at":null`)
+    _ = scene.record(1, "receipts", 3)
+    client = scene.with_token("Naver", seller().post("/accounts/2/token", "").text_at("token"))
+    _ = scene.confirm(scene.Account { id: 2, client }, 1, 5)
+    scene.wait_for_division()
+    expect scene.offered([1]) == [10]
+  })
+}
+
 test "an upgrade ends the first account's stored token, and no other" {
   tokens: Sql = "update account set token_hash = sha256(name::bytea)"
   test_db.run(main.main, Migrations.steps[..first_release], inserts: [old_rows, tokens], () => {

@@ -1,5 +1,6 @@
 // Scenes about a listing's max_offer and top_up_at.
 import keys
+import tasks
 import server/scenarios { Reply, kill, start }
 import server/test_db
 import ./database
@@ -102,6 +103,17 @@ test "top_up_at is in range and below the maximum, however the two come to be se
     expect change(id, `"max_offer":null,"top_up_at":999999`).status() == 200
     expect change(id, `"max_offer":1000000`).int_at("top_up_at") == 999_999
     expect change(id, `"max_offer":3,"top_up_at":null`).json_at("top_up_at") == "null"
+  })
+}
+
+test "of two changes at once that can't both hold, one is refused" {
+  with_server(() => {
+    (naver, soap) = (add_account("Naver", "storefront"), add_item("SOAP", 100))
+    id = open_listing(naver, "A", [(soap, 1)], `"max_offer":50,"top_up_at":10`)
+    statuses =
+      tasks.map_index(2, at => change(id, [`"max_offer":20`, `"top_up_at":30`][at]).status())
+    expect statuses.sorted() == [200, 400]
+    expect offered([id]) == if statuses[0] == 200 { [20] } else { [50] }
   })
 }
 

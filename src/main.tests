@@ -570,6 +570,23 @@ test "slow storefronts never have more on display or unreported than is held for
   })
 }
 
+test "slow storefronts are as safe while the seller keeps changing max_offer and top_up_at" {
+  set_time_limit(5m)
+  seed = u64(each(5, 6))
+  with_server(() => {
+    var played = market.open(seed)
+    for _ in 0..6 {
+      for _ in 0..7 {
+        played.change_limits()
+        for _ in 0..10 { played.step() }
+      }
+
+      played.settle()
+      played.restock()
+    }
+  })
+}
+
 fn set_up_storefront(name: Str) -> Customer {
   (shop, item) = (add_account(name, "storefront"), add_item(name, 10))
   for code in ["{name}-1", "{name}-2"] {

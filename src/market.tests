@@ -2,6 +2,7 @@
 // shelf, on order and on display. The storefronts follow README.md's steps, but slowly: they
 // display old offers, report sales late and lose the replies, and their confirmations arrive late,
 // twice and out of order. Now and then a site sells more than it was displaying.
+import json
 import random
 import server/test_db
 import ./scene { Account }
@@ -15,6 +16,8 @@ data Page {
   id: Int,
   contents: [Int; item_count],
   is_paused: Bool = false,
+  max_offer: Int? = none,
+  top_up_at: Int? = none,
   displayed: Int = 0,
   revision: Int = 0,
   // The offer that it last read, less what it has sold that the offer may not reflect.
@@ -229,6 +232,18 @@ fn Market.set_paused(edit self, at: Int, is_paused: Bool) {
   @pages[at].is_paused = is_paused
 }
 
+// Gives one listing a new max_offer and top_up_at, either of which may be null.
+pub fn Market.change_limits(edit self) {
+  (at, low, gap) = (@rng.below(@pages.size), @rng.below(5), @rng.below(10) + 1)
+  edit page = @pages[at]
+  page.max_offer = if @rng.below(4) == 0 { none } else { low + gap }
+  page.top_up_at = if @rng.below(4) == 0 { none } else { low }
+  settings =
+    "\"max_offer\":{json.encode(page.max_offer)},\"top_up_at\":{json.encode(page.top_up_at)}"
+  expect scene.change(page.id, settings).status() == 200
+  @check_books()
+}
+
 fn Market.swap_contents(edit self, at: Int) {
   @set_paused(at, true)
   @comply(at)
@@ -286,7 +301,11 @@ fn Market.check_books(self) {
   // A division ran between those reads, so they can't be compared.
   if @units("held") != held { return @check_books() }
 
-  for at, page in @pages { expect page.exposure() <= held[at] }
+  for at, page in @pages {
+    expect page.exposure() <= held[at]
+    if page.max_offer is some(most) { expect offered[at] <= most }
+  }
+
   for item in 0..item_count {
     expect items.int_at("items.{item}.on_hand") == @on_hand[item]
     expect items.int_at("items.{item}.ordered") == @orders.sum(order => order.pieces[item])
@@ -295,7 +314,8 @@ fn Market.check_books(self) {
   }
 }
 
-// Once the storefronts catch up, no stock is stuck: no listing could be offered another unit.
+// Once the storefronts catch up, no stock is stuck: no listing could be offered another unit,
+// unless it's at its maximum or between top-ups.
 pub fn Market.settle(edit self) {
   for at in 0..@pages.size { @report_all(at) }
   for _ in 0..2 {
@@ -312,8 +332,9 @@ pub fn Market.settle(edit self) {
   }
 
   left = List.filled_by(item_count, item => max(@available(item), 0) - @pieces_in(offered, item))
-  for page in @pages {
-    expect page.is_paused or [0, 1, 2].any(item => left[item] < page.contents[item])
+  for at, page in @pages {
+    has_enough = page.max_offer == offered[at] or page.top_up_at is some(low) and offered[at] > low
+    expect page.is_paused or has_enough or [0, 1, 2].any(item => left[item] < page.contents[item])
   }
 }
 
