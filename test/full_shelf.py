@@ -36,6 +36,18 @@ insert into listing_part (listing_id, item_id, pieces)
 analyze listing_part
 """
 
+# Every storefront confirms 0, and every listing gets both settings. Listing 1 has the largest.
+SET_LIMITS = """
+update listing set held = 0, last_displayed = 0, confirmed_at = now(),
+  max_offer = case when id = 1 then 1000000 else 2 + id * 7919 % 3000 end,
+  top_up_at = case when id = 1 then 999999 else id * 7919 % 3000 / 4 end
+"""
+
+
+def run_sql(statements):
+    subprocess.run(["psql", "-qX", "-v", "ON_ERROR_STOP=1", os.environ["DATABASE_URL"], "-c", statements], check=True)
+
+
 with running() as server:
     def timed(token, method, path, body=None):
         start = time.monotonic()
@@ -44,10 +56,7 @@ with running() as server:
         return reply
 
     shop, token = server.add_storefront("Naver")
-    subprocess.run(
-        ["psql", "-qX", "-v", "ON_ERROR_STOP=1", os.environ["DATABASE_URL"], "-c", FILL.format(shop=shop)],
-        check=True,
-    )
+    run_sql(FILL.format(shop=shop))
 
     contents = [{"item_id": item, "pieces": 1000} for item in range(1, 21)]
     new = {"storefront_id": shop, "code": "LAST", "title": "선" * 200, "contents": contents}
@@ -84,3 +93,22 @@ with running() as server:
     timed(SELLER, "POST", "/listings", {**new, "code": "EXTRA"})
     status, refusal = server.send(SELLER, "PATCH", last, {"is_paused": False})
     assert (status, refusal["code"]) == (409, "too_many_listings")
+
+    # All of the listings top up at once.
+    run_sql(SET_LIMITS)
+    timed(SELLER, "POST", f"/items/{BOX}/receipts", {"pieces": 1_000_000_000})
+    start = time.monotonic()
+    wait_until(lambda: server.call(token, "GET", "/listings/1")["offer"]["offered"] > 1)
+    print(f"{time.monotonic() - start:6.3f} s  until they're topped up", flush=True)
+
+    listings = server.call(token, "GET", "/listings")["items"]
+    assert max(listing["offer"]["offered"] - listing["max_offer"] for listing in listings) == 0
+    assert timed(SELLER, "PATCH", "/listings/1", {"max_offer": 1, "top_up_at": 0})["offer"]["offered"] == 1
+    assert 0 < timed(SELLER, "GET", "/bottlenecks")["items"][0]["listings_limited"] < 20000
+
+    page = timed(SELLER, "GET", "/shortfalls?limit=20")
+    ids = [item["item_id"] for item in page["items"] + timed(SELLER, "GET", f"/shortfalls?after={page['next']}")["items"]]
+    assert len(ids) > 20 and ids == sorted(set(ids)) and BOX not in ids
+
+    timed(SELLER, "POST", f"/items/{BOX}/breakage", {"pieces": 1_000_000_000})
+    assert timed(SELLER, "GET", "/shortfalls")["items"][0]["item_id"] == BOX
