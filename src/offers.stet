@@ -84,6 +84,15 @@ fn Listing.is_topping_up(self) -> Bool { @limits.is_topping_up(@offer.offered, @
 
 // The listing stops here as stock is divided.
 fn Listing.most(self) -> Int {
+  claim result
+    == if @is_paused {
+      0
+    } else if is_between_top_ups(self) {
+      min(@offer.offered, @limits.max_offer else @offer.offered)
+    } else {
+      @limits.max_offer else Int.max_value()
+    }
+
   if @is_paused { return 0 }
   if @limits.top_up_at is none or @is_topping_up() { return @limits.most() }
   min(@offer.offered, @limits.most())

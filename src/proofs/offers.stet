@@ -54,7 +54,9 @@ proof fn shortfall_is_left(
 proof fn nothing_is_stuck(listings: [Listing], revised: [Listing], available: Stock, fair: [Int]) {
   require revised.size == listings.size, uses_up(listings, available, fair)
   require every at in 0..listings.size {
-    follows(listings[at], revised[at]) and revised[at].offer.offered <= fair[at]
+    follows(listings[at], revised[at])
+      and tracks_top_up(listings[at], revised[at], fair[at])
+      and revised[at].offer.offered <= fair[at]
   }
 
   require every at in 0..listings.size {
