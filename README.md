@@ -2,7 +2,8 @@
 
 An HTTP service, on Postgres, that decides how many singles, multipacks and bundles each storefront
 may advertise when they all draw on the same stock. It divides the stock by recent sales, takes it
-back from slow listings, and shows the seller which shared item is limiting the most of them.
+back from slow listings, and shows the seller which shared item is limiting the most of them, and
+what to reorder.
 
 ## Running it
 Postgres 14 or later has to be installed. This runs on a development database of its own, unless
@@ -30,6 +31,36 @@ In another shell, with the same `ADMIN_TOKEN`:
     sleep 2; api $NAVER /listings/1    # now raised to 64
     api $ADMIN_TOKEN /bottlenecks
 
+## Keeping offers steady, and reordering
+By default every piece is handed out, so each sale moves the other offers. Two settings on a listing
+say how much is enough. Both count its units, and are null unless the seller gives them. A `PATCH`
+clears one by null, and keeps one that it leaves out.
+
+- `max_offer`, from 1 to 1,000,000, is the most that it's offered. The others may have the rest, and
+  what nobody can take stays free. Lowering it below the offer cuts that at once, and the stock is
+  freed as the storefront confirms.
+- `top_up_at`, from 0 to 999,999 and below any `max_offer`, holds raises back until the offer is at or
+  below that number. The listing is then topped up until it reaches its share. Between top-ups it can
+  still be cut.
+
+`GET /shortfalls` lists each item of which more is `needed` than is `available`. What's needed is the
+pieces for every listing that isn't paused to have its `max_offer`, or one unit if it has none.
+What's available is on hand less ordered, and may be negative. Going on from above:
+
+    api $ADMIN_TOKEN /items '{"sku":"TOWEL","name":"수건"}'
+    api $ADMIN_TOKEN /items/2/receipts '{"pieces":100}'
+    api $ADMIN_TOKEN /listings '{"storefront_id":2,"code":"T1","title":"수건","contents":[{"item_id":2,"pieces":1}],"max_offer":50,"top_up_at":10}'
+    sleep 2; api $NAVER /listings/3    # 50 are offered, and the other 50 stay free
+
+    api $NAVER /orders '{"reference":"N-2","listing_id":3,"quantity":39}'
+    sleep 2; api $NAVER /listings/3    # 11, under the same revision
+    api $NAVER /orders '{"reference":"N-3","listing_id":3,"quantity":1}'
+    sleep 2; api $NAVER /listings/3    # topped up to 50
+
+    api $ADMIN_TOKEN /items/2/breakage '{"pieces":25}'
+    api $ADMIN_TOKEN /shortfalls
+    # {"items":[{"item_id":2,"sku":"TOWEL","name":"수건","needed":50,"available":35,"short":15}]}
+
 ## Connecting a storefront
 Each listing has an `offer`. `offered` is the quantity to display, `held` is the quantity that has
 stock set aside for it, and `revision` goes up whenever the offer is raised. Repeat these steps:
@@ -55,8 +86,8 @@ its own listings and orders.
 | `GET /items`, `/items/:id` | warehouse | Shows the pieces `on_hand`, `ordered`, `held` and `free` |
 | `POST /items/:id/receipts`, `/items/:id/breakage` | warehouse | `pieces`, and optionally `note` |
 | `GET /items/:id/movements` | warehouse | Its receipts and breakage |
-| `POST /listings` | seller | `storefront_id`, `code`, `title`, `contents` |
-| `PATCH /listings/:id` | seller | `title`, `is_paused` |
+| `POST /listings` | seller | `storefront_id`, `code`, `title`, `contents`, and optionally `max_offer` and `top_up_at` |
+| `PATCH /listings/:id` | seller | `title`, `is_paused`, `max_offer`, `top_up_at` |
 | `PUT /listings/:id/contents` | seller | `contents`, while nothing is held |
 | `GET /listings`, `/listings/:id` | all | `?storefront_id=`, `?awaits_confirmation=true` |
 | `POST /listings/:id/confirmations` | storefront | `revision`, `displayed` |
@@ -64,7 +95,8 @@ its own listings and orders.
 | `GET /orders`, `/orders/:id` | all | `?status=` (`open`, `shipped` or `canceled`), `?reference=` |
 | `POST /orders/:id/cancel` | storefront, seller | |
 | `POST /orders/:id/ship` | warehouse | |
-| `GET /bottlenecks` | seller | Shared items, with the one that limits the most listings first |
+| `GET /bottlenecks` | seller | Shared items, with the one that limits the most listings first. A listing whose share would reach its `max_offer` in a top-up isn't limited |
+| `GET /shortfalls` | seller | Items to reorder, by id, with the pieces `needed`, `available` and `short` |
 | `GET /healthz` | no token | |
 
 Lists other than the bottlenecks come in pages of up to 500 (`?limit=`). Pass a page's `next` as
@@ -79,12 +111,18 @@ holds up to a billion of an item, and an order has up to 100,000 units.
 - A division's raises, broken down into pieces, fit in the stock that was free.
 - After a division, all of the offers together fit in the stock that no order needs, and a paused
   listing is offered nothing.
-- A division never lets go of held stock, and every raise has a new revision. Pausing lets go of
-  none either.
+- A division never lets go of held stock, and every raise has a new revision. Pausing, or lowering
+  `max_offer`, lets go of none either.
+- After a division, no offer is above its `max_offer`. A new `max_offer` cuts an offer to just that
+  number, if it was higher.
+- A division doesn't raise a listing that's between top-ups. It keeps a top-up going exactly when the
+  offer is still short of its share. What a change of settings does to a top-up is only tested.
 - A division hands the stock out. Its shares leave too little for any listing on sale to have another
-  unit. No offer is cut below its share, and each reaches it unless the listing awaits confirmation
-  or one of its items has too few free. If nothing awaits confirmation afterward, no listing on sale
-  could be offered another unit. That the shares follow sales is only tested.
+  unit, unless it has stopped at its `max_offer`, or between top-ups at its offer. No offer is cut
+  below its share, and each reaches it unless the listing awaits confirmation or one of its items has
+  too few free. If nothing awaits confirmation afterward, no listing on sale could be offered another
+  unit, unless it's at its `max_offer` or between top-ups. That the shares follow sales is only
+  tested.
 - A confirmation is accepted exactly when it has the current revision and is no more than what's
   held. It leaves held the larger of what's displayed and what's offered.
 - Working out a division never loops forever.
@@ -110,7 +148,10 @@ breaks one is rolled back, and src/database.tests sends such changes.
 - A raise is newly held, under a new revision. The pieces that listings hold of an item rise only
   within its free stock.
 - All of the offers together fit in the stock that no order needs. An offer is never above what's
-  held, and a paused listing has none.
+  held or its `max_offer`, and a paused listing has none.
+- A listing with a `top_up_at` is raised only if its offer is at or below that, or it's marked as
+  partway through a top-up. It can gain that mark only while its offer is that low. The database
+  can't tell when the mark should be cleared.
 - What a listing holds falls only with a confirmation or an order in the same transaction, and only
   as far as that says. Its contents don't change while it holds anything.
 - No count of pieces on hand is negative, and a storefront's reference names one order.
@@ -120,11 +161,13 @@ or for which revision. And nothing here can tell whether a storefront has counte
 sales, or displays what it confirms.
 
 **Only tested:** that shares and raises follow recent sales, after one unit each; the bottleneck
-ranking; that a division follows each change that needs one; that the routes accept valid requests,
-and reply with what was saved; loading and locking; who may call what; and that a storefront can't
-learn another's codes, titles or references. The tests include:
+ranking; the shortfalls; that a division follows each change that needs one; that the routes accept
+valid requests, and reply with what was saved; loading and locking; who may call what; and that a
+storefront can't learn another's codes, titles or references. The tests include:
 - Generated shelves, on which the shares are compared with handing out one unit at a time, and the
   bottlenecks with the offers.
+- Random orders, receipts, confirmations and settings, after each of which the offers and shortfalls
+  are compared with a plain model's.
 - Slow storefronts, played against separate books. They report sales late, lose replies, and
   sometimes oversell.
 - Each single fault that the simulator has during an order and during a cancellation, under
