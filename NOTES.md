@@ -1,12 +1,14 @@
 # Notes
 
 ## Open questions
-The ticket on steady offers left this open, so it was decided here. The owner may want it otherwise.
+The ticket on moving a listing left this open, so it was decided here. The owner may want it otherwise.
 
-- **What does a change of settings do to a top-up that's under way?** It goes on, toward the new
-  share, even if `top_up_at` is lowered or `max_offer` is raised. Clearing `top_up_at` ends it, and
-  so does lowering `max_offer` to the offer or below. Giving a listing its first `top_up_at` begins
-  one only if its offer is at or below that number, even if it was still waiting for its share.
+- **Can a listing move while stock is held for it?** No. That gets a 409 `still_on_sale`, as a change
+  of contents does. The old storefront may still be selling those units, and once the listing has
+  moved it can't confirm a lower number or report a sale. So offering them on the new one would break
+  rules 1 and 2. Pause the listing, wait for the old storefront to confirm 0, and then move it. That
+  goes for one entered under the wrong storefront too, since a site may display an offer that it has
+  never confirmed.
 
 ## Rules that must always hold
 1. I never newly advertise what I don't have: raised offers, broken down into their pieces, fit in
@@ -23,6 +25,8 @@ The ticket on steady offers left this open, so it was decided here. The owner ma
 9. A listing with a `top_up_at` is never raised outside a top-up.
 10. Stock doesn't sit idle while it's wanted. Once offers have settled and every cut is confirmed, no
     listing on sale could have another unit, unless it's at its `max_offer` or between top-ups.
+11. Moving a listing changes no order, and no count of pieces on hand or ordered.
+12. No storefront ever has two listings with the same code.
 
 ## Other rules
 - Offers follow a change within about a second, and follow aging sales within an hour. Pausing a
@@ -36,6 +40,10 @@ The ticket on steady offers left this open, so it was decided here. The owner ma
 - A top-up begins whenever the offer is at or below `top_up_at`, for whatever reason, and ends when
   the offer reaches its share. So one that ends on a small share above `top_up_at` isn't taken up
   again when more stock arrives. Raising `max_offer` doesn't begin one.
+- A top-up that's under way goes on through a change of settings, toward the new share, even if
+  `top_up_at` is lowered or `max_offer` is raised. Clearing `top_up_at` ends it, and so does lowering
+  `max_offer` to the offer or below. Giving a listing its first `top_up_at` begins one only if its
+  offer is at or below that number, even if it was still waiting for its share.
 - "Recent" is the last 14 days, counted from when each order was reported.
 - If too little is free to bring every listing up to its share, it goes by the same rule, counting
   what each is already offered. So a listing with none is served first.
@@ -48,6 +56,10 @@ The ticket on steady offers left this open, so it was decided here. The owner ma
   paused and 10 break, the other is still offered 10, and `free` shows -10 until the first confirms.
 - A bundle's contents change only while no stock is held for it. An oversold order that's reported
   after the change is taken to be for the new contents.
+- A moved listing keeps its `revision`, even if it moves back. An oversold order that its old
+  storefront hadn't reported by the move gets a 404, so it isn't counted.
+- A move that's wrong in several ways gets `unknown_storefront` before `code_taken`, and that before
+  `still_on_sale`.
 - An order for more units than were held for its listing is recorded, with the extra units marked
   `oversold`. So a mistaken one can cut every offer that shares its items to 0, until it's canceled.
 - An order is for one listing, and is canceled or shipped whole. Report each line of a cart under its
