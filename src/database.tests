@@ -266,6 +266,16 @@ test "a listing's contents don't change while it holds stock" {
   })
 }
 
+// ## Codes and moves
+
+test "a storefront can't have two listings with one code" {
+  with_shelf(() => {
+    expect refusal(["insert into listing (storefront_id, code, title) values (2, 'NEW', 'NEW')"])
+      is none
+    expect refusal(["update listing set code = 'GIFT' where code = 'NEW'"]) == "it already exists"
+  })
+}
+
 // ## Upgrading
 
 // The steps of the first release, which had no tally.

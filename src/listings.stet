@@ -46,6 +46,10 @@ fn check_quota(edit tx: Tx, turn: Turn) {
   }
 }
 
+fn code_taken() -> error.Error {
+  error.conflict("That storefront already has that code.", code: "code_taken")
+}
+
 // ## Reading
 
 data Listing is Json, Row {
@@ -108,7 +112,7 @@ fn add_listing(seller: Seller, edit tx: Tx, new: NewListing) -> Created<Listing>
     values ({new.storefront_id}, {new.code}, {new.title}, {limits.max_offer}, {limits.top_up_at})
     on conflict (storefront_id, code) do nothing returning id
     """)
-  id = added else fail error.conflict("That storefront already has that code.", code: "code_taken")
+  id = added else fail code_taken()
   check_quota(edit tx, turn)
   add_parts(edit tx, turn, id, new.contents)
   division.request(edit tx, turn)
@@ -129,23 +133,31 @@ fn add_parts(edit tx: Tx, turn: Turn, listing_id: Int, contents: Contents) {
 
 // ## Changing
 
-data Settings is Json, Row { title: Name, is_paused: Bool, limits: Flat<Limits> }
-data Saved is Row { settings: Settings, offer: Offer, is_mid_top_up: Bool }
+data Settings is Json, Row { code: Code, title: Name, is_paused: Bool, limits: Flat<Limits> }
+data Saved is Row { storefront_id: Int, settings: Settings, offer: Offer, is_mid_top_up: Bool }
 
 fn change_listing(seller: Seller, edit tx: Tx, id: Int, patch: http.Patch<Settings>) -> Listing {
   turn = access.take_turn(edit tx)
   listings = access.all_listings(turn)
-  Saved { settings: before, offer, is_mid_top_up } =
+  Saved { storefront_id, settings: before, offer, is_mid_top_up } =
     error.found(tx.one<Saved>("select * from {listings} where id = {id}"))
   after = patch.applied_to(before)
+  is_taken = after.code != before.code
+    and tx.one<Int>("""
+      select id from {listings} where storefront_id = {storefront_id} and code = {after.code}
+      """)
+      is not none
+  if is_taken { fail code_taken() }
+
   limits = after.limits.value
   offered = if after.is_paused { offer.paused().offered } else { offer.within(limits).offered }
   top_up_goes_on = before.limits.value.is_topping_up(offer.offered, is_mid_top_up)
     and limits.lets_top_up_go_on(offered)
   tx.must_change("""
     update {listings}
-    set title = {after.title}, is_paused = {after.is_paused}, max_offer = {limits.max_offer},
-      top_up_at = {limits.top_up_at}, offered = {offered}, is_mid_top_up = {top_up_goes_on}
+    set code = {after.code}, title = {after.title}, is_paused = {after.is_paused},
+      max_offer = {limits.max_offer}, top_up_at = {limits.top_up_at}, offered = {offered},
+      is_mid_top_up = {top_up_goes_on}
     where id = {id}
     """)
   if before.is_paused and not after.is_paused { check_quota(edit tx, turn) }

@@ -19,6 +19,7 @@
 // 9. Raises wait for a top-up: the claims of offers.revise, and raised_only_in_a_top_up.
 // 10. Stock that's wanted isn't idle: the claims of offers.revise, and tests that a division
 //     follows each change.
+// 12. A storefront's codes differ: a unique key on the two.
 
 import cores
 import keys
