@@ -131,11 +131,7 @@ pub fn movements(_: Warehouse) -> sql.Writable<Movements, sql.Everyone> { Moveme
 // ## Listings
 
 pub type Listings {}
-
-Listings is tables.Shared {
-  name = "listing"
-  fixed = ["storefront_id"]
-}
+Listings is tables.Shared { name = "listing" }
 
 pub Listings is row_ids.Table {
   Key = Int
@@ -147,8 +143,9 @@ pub fn visible_listings(caller: Caller) -> sql.Rows<Listings> {
   Listings.rows().where("storefront_id = {account_id(caller)}").read_only()
 }
 
+// A write to these can't move a listing to another storefront.
 pub fn own_listings(storefront: Storefront, _: Turn) -> sql.Writable<Listings, sql.Everyone> {
-  Listings.rows().where("storefront_id = {account_id(storefront.caller)}")
+  Listings.rows().restrict_to("storefront_id = {account_id(storefront.caller)}")
 }
 
 pub fn all_listings(_: Turn) -> sql.Writable<Listings, sql.Everyone> { Listings.rows() }

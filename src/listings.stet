@@ -46,8 +46,23 @@ fn check_quota(edit tx: Tx, turn: Turn) {
   }
 }
 
+fn check_storefront(edit tx: Tx, seller: Seller, id: Int) {
+  is_storefront =
+    tx.one<Bool>("select role = 'storefront' from {access.accounts(seller)} where id = {id}")
+  if is_storefront != some(true) {
+    fail error.bad_request("No storefront has that id.", code: "unknown_storefront")
+  }
+}
+
 fn code_taken() -> error.Error {
   error.conflict("That storefront already has that code.", code: "code_taken")
+}
+
+fn still_on_sale() -> error.Error {
+  error.conflict(
+    "Pause the listing, and wait for its storefront to confirm 0.",
+    code: "still_on_sale",
+  )
 }
 
 // ## Reading
@@ -99,12 +114,7 @@ data NewListing is Json {
 
 fn add_listing(seller: Seller, edit tx: Tx, new: NewListing) -> Created<Listing> {
   turn = access.take_turn(edit tx)
-  is_storefront = tx.one<Bool>(
-    "select role = 'storefront' from {access.accounts(seller)} where id = {new.storefront_id}"
-  )
-  if is_storefront != some(true) {
-    fail error.bad_request("No storefront has that id.", code: "unknown_storefront")
-  }
+  check_storefront(edit tx, seller, new.storefront_id)
 
   limits = new.limits.value
   added = tx.execute_one<Int>("""
@@ -133,21 +143,34 @@ fn add_parts(edit tx: Tx, turn: Turn, listing_id: Int, contents: Contents) {
 
 // ## Changing
 
-data Settings is Json, Row { code: Code, title: Name, is_paused: Bool, limits: Flat<Limits> }
-data Saved is Row { storefront_id: Int, settings: Settings, offer: Offer, is_mid_top_up: Bool }
+data Settings is Json, Row {
+  storefront_id: Int,
+  code: Code,
+  title: Name,
+  is_paused: Bool,
+  limits: Flat<Limits>,
+}
+
+data Saved is Row { settings: Settings, offer: Offer, is_mid_top_up: Bool }
 
 fn change_listing(seller: Seller, edit tx: Tx, id: Int, patch: http.Patch<Settings>) -> Listing {
   turn = access.take_turn(edit tx)
   listings = access.all_listings(turn)
-  Saved { storefront_id, settings: before, offer, is_mid_top_up } =
+  Saved { settings: before, offer, is_mid_top_up } =
     error.found(tx.one<Saved>("select * from {listings} where id = {id}"))
   after = patch.applied_to(before)
-  is_taken = after.code != before.code
-    and tx.one<Int>("""
-      select id from {listings} where storefront_id = {storefront_id} and code = {after.code}
-      """)
-      is not none
-  if is_taken { fail code_taken() }
+  is_move = after.storefront_id != before.storefront_id
+  if is_move { check_storefront(edit tx, seller, after.storefront_id) }
+  if is_move or after.code != before.code {
+    holder = tx.one<Int>(
+      "select id from {listings} where storefront_id = {after.storefront_id} and code = {after.code}"
+    )
+    if holder is not none { fail code_taken() }
+  }
+
+  // The old storefront may be selling whatever is held, and after a move it couldn't confirm a
+  // lower number or report those sales.
+  if is_move and offer.held > 0 { fail still_on_sale() }
 
   limits = after.limits.value
   offered = if after.is_paused { offer.paused().offered } else { offer.within(limits).offered }
@@ -155,9 +178,11 @@ fn change_listing(seller: Seller, edit tx: Tx, id: Int, patch: http.Patch<Settin
     and limits.lets_top_up_go_on(offered)
   tx.must_change("""
     update {listings}
-    set code = {after.code}, title = {after.title}, is_paused = {after.is_paused},
-      max_offer = {limits.max_offer}, top_up_at = {limits.top_up_at}, offered = {offered},
-      is_mid_top_up = {top_up_goes_on}
+    set storefront_id = {after.storefront_id}, code = {after.code}, title = {after.title},
+      is_paused = {after.is_paused}, max_offer = {limits.max_offer}, top_up_at = {limits.top_up_at},
+      offered = {offered}, is_mid_top_up = {top_up_goes_on},
+      last_displayed = case when {is_move} then null else last_displayed end,
+      confirmed_at = case when {is_move} then null else confirmed_at end
     where id = {id}
     """)
   if before.is_paused and not after.is_paused { check_quota(edit tx, turn) }
@@ -174,12 +199,7 @@ data NewContents is Json { contents: Contents }
 fn replace_contents(seller: Seller, edit tx: Tx, id: Int, new: NewContents) -> Listing {
   turn = access.take_turn(edit tx)
   held = error.found(tx.one<Int>("select held from {access.all_listings(turn)} where id = {id}"))
-  if held > 0 {
-    fail error.conflict(
-      "Pause the listing, and wait for its storefront to confirm 0.",
-      code: "still_on_sale",
-    )
-  }
+  if held > 0 { fail still_on_sale() }
 
   tx.execute("delete from {access.all_parts(turn)} where listing_id = {id}")
   add_parts(edit tx, turn, id, new.contents)

@@ -19,6 +19,8 @@
 // 9. Raises wait for a top-up: the claims of offers.revise, and raised_only_in_a_top_up.
 // 10. Stock that's wanted isn't idle: the claims of offers.revise, and tests that a division
 //     follows each change.
+// 11. A move leaves orders and counts alone: only_an_orders_status_changes,
+//     counts_match_the_records, and tests that compare them before and after.
 // 12. A storefront's codes differ: a unique key on the two.
 
 import cores

@@ -1,12 +1,13 @@
 // Scenes about changing a listing's code, and moving it to another storefront.
 import keys
 import tasks
-import server/scenarios
+import server/scenarios { Reply }
 import server/test_db
 import ./database
 import ./main
 import ./scene {
-  add_item, add_listing, add_storefronts, change, confirm, open_listing, post_listing, seller,
+  add_account, add_item, add_listing, add_storefronts, change, close, confirm, confirm_at,
+  item_count, move_to, offered, open_listing, post_listing, record, report, seller, set_paused,
   wait_for_division,
 }
 
@@ -14,6 +15,8 @@ with scenarios
 with keys.Keys, keys.KeyChecks = scene.test_keys()
 
 fn with_server(steps: fn()) { test_db.run(main.main, database.Migrations.steps, steps) }
+
+fn refusal(reply: Reply) -> Text { "{reply.status()} {reply.text_at("code")}" }
 
 // ## A new code
 
@@ -40,12 +43,154 @@ test "a code has to be well formed, and not another listing's on that storefront
       expect change(a, "\"title\":\"비누\",\"code\":{code}").status() == 400
     }
 
-    taken = change(a, `"title":"비누","code":"B"`)
-    expect taken.status() == 409 and taken.text_at("code") == "code_taken"
+    expect refusal(change(a, `"title":"비누","code":"B"`)) == "409 code_taken"
     expect seller().get("/listings").body == before
 
     for code in ["A", "b", "C", "X".repeat(100)] {
       expect change(a, "\"code\":\"{code}\"").text_at("code") == code
     }
+  })
+}
+
+// ## Moving
+
+test "a moved listing is the new storefront's alone, and naming that again isn't a move" {
+  with_server(() => {
+    ((naver, coupang), soap) = (add_storefronts(), add_item("SOAP", 0))
+    a = open_listing(naver, "N1", [(soap, 1)], `"max_offer":50,"top_up_at":10`)
+    moved = move_to(coupang, a, `"code":"C1"`)
+    expect ["id", "max_offer", "top_up_at", "storefront_id"].map(name => moved.int_at(name))
+      == [a, 50, 10, coupang.id]
+    expect moved.text_at("code") == "C1" and moved.text_at("title") == "N1"
+    expect moved.json_at("contents") == scene.contents_json([(soap, 1)])
+
+    _ = record(soap, "receipts", 100)
+    wait_for_division()
+    offer = coupang.client.get("/listings/{a}")
+    revision = offer.int_at("offer.revision")
+    expect offer.int_at("offer.offered") == 50
+    expect coupang.client.get("/listings").int_at("items.0.id") == a
+    expect naver.client.get("/listings").int_at("items.size") == 0
+    expect naver.client.get("/listings/{a}").status() == 404
+    expect confirm_at(naver, a, revision, 50).status() == 404
+    expect report(naver, "N-1", a, 1).status() == 404
+
+    expect confirm(coupang, a, 50).status() == 200
+    renamed = move_to(coupang, a, `"code":"C2"`)
+    expect renamed.text_at("code") == "C2"
+    expect ["offer.offered", "offer.revision", "last_displayed"].map(name => renamed.int_at(name))
+      == [50, revision, 50]
+    expect post_listing(naver, "N1", [(soap, 1)]).status() == 201
+    expect post_listing(coupang, "C1", [(soap, 1)]).status() == 201
+  })
+}
+
+test "a move is for the seller, and needs a storefront on which the code is free" {
+  with_server(() => {
+    ((naver, coupang), staff) = (add_storefronts(), add_account("민준", "warehouse"))
+    soap = add_item("SOAP", 0)
+    (a, b) = (add_listing(naver, "S1", [(soap, 1)]), add_listing(coupang, "S1", [(soap, 1)]))
+    before = seller().get("/listings").body
+    expect refusal(move_to(coupang, a, `"title":"비누"`)) == "409 code_taken"
+    for id in [staff.id, 1, 0, -1, Int.max_value()] {
+      expect refusal(change(a, "\"storefront_id\":{id}")) == "400 unknown_storefront"
+    }
+
+    for settings in [`"storefront_id":null`, `"storefront_id":"3"`, `"code":null`, `"code":"S 2"`] {
+      expect change(a, settings).status() == 400
+    }
+
+    expect move_to(coupang, a, `"code":"S2","max_offer":0`).status() == 400
+    expect move_to(coupang, b + 1).status() == 404
+
+    body = "\{\"storefront_id\":{coupang.id},\"code\":\"S2\"}"
+    for asker in [naver, coupang, staff] {
+      expect asker.client.patch("/listings/{a}", body).status() == 403
+    }
+
+    expect seller().get("/listings").body == before
+    expect seller().patch("/listings/{a}", body).status() == 200
+    expect refusal(change(b, `"code":"S2"`)) == "409 code_taken"
+  })
+}
+
+test "earlier orders stay with the old storefront, and still count as the listing's sales" {
+  with_server(() => {
+    ((naver, coupang), staff) = (add_storefronts(), add_account("민준", "warehouse"))
+    soap = add_item("SOAP", 0)
+    a = add_listing(naver, "A", [(soap, 1)])
+    _ = record(soap, "receipts", 3)
+    wait_for_division()
+    expect confirm(naver, a, 3).contains("confirmed_at")
+    (first, second) = (report(naver, "N-1", a, 2), report(naver, "N-2", a, 1))
+    wait_for_division()
+
+    orders = naver.client.get("/orders")
+    moved = move_to(coupang, a)
+    expect moved.text_at("code") == "A"
+    expect not moved.contains("last_displayed") and not moved.contains("confirmed_at")
+    expect coupang.client.get("/orders").int_at("items.size") == 0
+    expect coupang.client.get("/orders/{first.int_at("id")}").status() == 404
+    expect close(coupang.client, first.int_at("id"), "cancel").status() == 404
+    expect orders.int_at("items.size") == 2 and naver.client.get("/orders").body == orders.body
+    expect naver.client.get("/orders/{first.int_at("id")}").body == first.body
+
+    repeat = report(naver, "N-1", a, 2)
+    expect repeat.status() == 200 and repeat.body == first.body
+    expect item_count(soap, "on_hand") == 3 and item_count(soap, "ordered") == 3
+
+    b = open_listing(naver, "B", [(soap, 1)])
+    _ = record(soap, "receipts", 50)
+    wait_for_division()
+    expect offered([a, b]) == [40, 10]
+
+    expect close(naver.client, second.int_at("id"), "cancel").status() == 200
+    wait_for_division()
+    expect offered([a, b]) == [38, 11]
+    expect coupang.client.get("/listings/{a}").int_at("offer.held") == 40
+
+    expect confirm(coupang, a, 38).int_at("last_displayed") == 38
+    wait_for_division()
+    expect offered([a, b]) == [38, 13]
+
+    expect close(staff.client, first.int_at("id"), "ship").status() == 200
+    expect item_count(soap, "on_hand") == 51 and item_count(soap, "ordered") == 0
+
+    new = report(coupang, "N-1", a, 1)
+    expect new.status() == 201 and new.int_at("id") > second.int_at("id")
+  })
+}
+
+test "a listing doesn't move while its old storefront may be selling any of it" {
+  with_server(() => {
+    ((naver, coupang), soap) = (add_storefronts(), add_item("SOAP", 10))
+    a = open_listing(naver, "A", [(soap, 1)])
+    _ = set_paused(open_listing(coupang, "B", [(soap, 1)]), true)
+    before = seller().get("/listings").body
+    for settings in ["", `"is_paused":true`, `"code":"C","title":"비누"`] {
+      expect refusal(move_to(coupang, a, settings)) == "409 still_on_sale"
+    }
+
+    expect refusal(move_to(coupang, a, `"code":"B"`)) == "409 code_taken"
+    expect seller().get("/listings").body == before
+
+    _ = set_paused(a, true)
+    expect refusal(move_to(coupang, a)) == "409 still_on_sale"
+
+    // Naver has taken it down, but has one sale still to report.
+    _ = confirm(naver, a, 1)
+    expect refusal(move_to(coupang, a)) == "409 still_on_sale"
+    expect report(naver, "N-1", a, 1).int_at("oversold") == 0
+
+    expect move_to(coupang, a).json_at("is_paused") == "true"
+    wait_for_division()
+    expect offered([a]) == [0]
+
+    expect move_to(naver, a, `"is_paused":false`).int_at("offer.revision") == 1
+    wait_for_division()
+    expect offered([a]) == [9]
+
+    // A confirmation from its first time on Naver arrives late.
+    expect refusal(confirm_at(naver, a, 1, 0)) == "409 wrong_revision"
   })
 }

@@ -68,6 +68,11 @@ pub fn change(listing: Int, settings: Str) -> Reply {
   seller().patch("/listings/{listing}", "\{{settings}}")
 }
 
+pub fn move_to(shop: Account, listing: Int, settings: Str = "") -> Reply {
+  more = if settings.is_empty() { "" } else { ",{settings}" }
+  change(listing, "\"storefront_id\":{shop.id}{more}")
+}
+
 pub fn add_storefronts() -> (Account, Account) {
   (add_account("Naver", "storefront"), add_account("Coupang", "storefront"))
 }
