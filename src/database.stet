@@ -192,5 +192,10 @@ pub Migrations is db.Schema {
           or (not new.is_mid_top_up and (new.offered <= old.offered or old.top_up_at is null))
         """,
     ),
+    db_rules.on_update(
+      "held_listing_never_moves",
+      "listing",
+      "new.storefront_id = old.storefront_id or old.held = 0",
+    ).ignorable(),
   ]
 }

@@ -273,6 +273,23 @@ test "a storefront can't have two listings with one code" {
     expect refusal(["insert into listing (storefront_id, code, title) values (2, 'NEW', 'NEW')"])
       is none
     expect refusal(["update listing set code = 'GIFT' where code = 'NEW'"]) == "it already exists"
+    expect refusal(["insert into listing (storefront_id, code, title) values (3, 'GIFT', 'GIFT')"])
+      is none
+    expect refusal(["update listing set storefront_id = 2"]) == "it already exists"
+  })
+}
+
+test "a listing doesn't move while it holds stock, and its orders never do" {
+  with_shelf(() => {
+    expect scene.set_paused(1, true).int_at("offer.held") == 3
+
+    move: sql.Statement = "update listing set storefront_id = 3"
+    expect_refused("held_listing_never_moves", [move])
+    expect_refused("only_an_orders_status_changes", [
+      "update orders set storefront_id = 3 where id = 1",
+    ])
+    expect refusal(["update listing set held = 0, last_displayed = 0, confirmed_at = now()", move])
+      is none
   })
 }
 
@@ -316,6 +333,17 @@ test "an older listing has no max_offer or top_up_at, and is raised as it was" {
     _ = scene.confirm(scene.Account { id: 2, client }, 1, 5)
     scene.wait_for_division()
     expect scene.offered([1]) == [10]
+  })
+}
+
+test "an older listing moves once it's confirmed at 0, and leaves its orders behind" {
+  test_db.run(main.main, Migrations.steps[..first_release], inserts: [old_rows], () => {
+    client = scene.with_token("Naver", seller().post("/accounts/2/token", "").text_at("token"))
+    coupang = scene.add_account("Coupang", "storefront")
+    _ = scene.set_paused(1, true)
+    _ = scene.confirm(scene.Account { id: 2, client }, 1, 0)
+    expect scene.move_to(coupang, 1).int_at("storefront_id") == coupang.id
+    expect close(client, 1, "cancel").status() == 200
   })
 }
 

@@ -5,8 +5,8 @@
 // What enforces each of the rules in NOTES.md. Claims cover what's worked out, and the database's
 // rules, in database.stet and triggers.stet, cover what's saved.
 // 1. Raises fit in the free stock: the claims of offers.revise, and raises_fit_the_free_stock.
-// 2. Stock moves only after a confirmation: the claims in offers.stet, held_until_confirmed_or_sold
-//    and held_contents_never_change.
+// 2. Stock moves only after a confirmation: the claims in offers.stet,
+//    held_until_confirmed_or_sold, held_contents_never_change and held_listing_never_moves.
 // 3. A cancellation frees its order's pieces: the claims in counts.stet, counts_match_the_records,
 //    and the rules that an order's parts are its listing's and never change.
 // 4. An order counts once: a unique key on its reference, order_closes_once, and the claims of
