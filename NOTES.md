@@ -60,6 +60,8 @@ The ticket on moving a listing left this open, so it was decided here. The owner
   storefront hadn't reported by the move gets a 404, so it isn't counted.
 - A move that's wrong in several ways gets `unknown_storefront` before `code_taken`, and that before
   `still_on_sale`.
+- A confirmation from before a move that's retried under its `Idempotency-Key` gets its first reply
+  again, and changes nothing.
 - An order for more units than were held for its listing is recorded, with the extra units marked
   `oversold`. So a mistaken one can cut every offer that shares its items to 0, until it's canceled.
 - An order is for one listing, and is canceled or shipped whole. Report each line of a cart under its

@@ -587,6 +587,25 @@ test "slow storefronts are as safe while the seller keeps changing max_offer and
   })
 }
 
+test "a move never leaves a slow storefront with units on display or sales that it can't report" {
+  set_time_limit(5m)
+  seed = u64(each(7, 8))
+  with_server(() => {
+    var played = market.open(seed), outcomes = Set<market.MoveOutcome>()
+    for _ in 0..5 {
+      for _ in 0..10 {
+        for _ in 0..6 { played.step() }
+        outcomes.add(played.try_move())
+      }
+
+      played.settle()
+      played.restock()
+    }
+
+    expect outcomes == Set.of(market.MoveOutcome.all)
+  })
+}
+
 fn set_up_storefront(name: Str) -> Customer {
   (shop, item) = (add_account(name, "storefront"), add_item(name, 10))
   for code in ["{name}-1", "{name}-2"] {

@@ -43,6 +43,7 @@ data OpenOrder { id: Int, pieces: List<Int> }
 
 pub type Market {
   rng: random.Rng,
+  shops: List<Account>,
   items: List<Int>,
   on_hand: [Int; item_count],
   pages: List<Page>,
@@ -71,7 +72,13 @@ pub fn open(seed: u64) -> Market {
     Page { shop, id, contents: recipes[at] }
   })
 
-  Market { rng: random.new(seed), items, on_hand: [opening_stock; item_count], pages }
+  Market {
+    rng: random.new(seed),
+    shops: [naver, coupang],
+    items,
+    on_hand: [opening_stock; item_count],
+    pages,
+  }
 }
 
 // Does one thing at random, and checks the rules.
@@ -242,6 +249,42 @@ pub fn Market.change_limits(edit self) {
     "\"max_offer\":{json.encode(page.max_offer)},\"top_up_at\":{json.encode(page.top_up_at)}"
   expect scene.change(page.id, settings).status() == 200
   @check_books()
+}
+
+pub type MoveOutcome = moved | still_displayed | sales_unreported | only_held
+
+// Tries to move the last step's listing to the other storefront. Half of the time it's taken off
+// display first, though some of its sales may still be unreported.
+pub fn Market.try_move(edit self) -> MoveOutcome {
+  at = @page
+  if @rng.below(2) == 0 {
+    @set_paused(at, true)
+    @comply(at)
+  }
+
+  page = copy @pages[at]
+  shop = copy @shops.first_where(shop => shop.id != page.shop.id) else panic("there are two")
+  reply = scene.move_to(shop, page.id, `"is_paused":false`)
+  if reply.status() != 200 {
+    expect reply.text_at("code") == "still_on_sale" and @units("held")[at] > 0
+    @set_paused(at, false)
+    if page.displayed > 0 { return :still_displayed }
+    return if page.exposure() > 0 { :sales_unreported } else { :only_held }
+  }
+
+  // The old site has nothing left to sell or report, though it may repeat a report.
+  expect page.exposure() == 0
+  @report_all(at)
+  @pages[at] = Page {
+    shop,
+    id: page.id,
+    contents: page.contents,
+    max_offer: page.max_offer,
+    top_up_at: page.top_up_at,
+  }
+
+  @check_books()
+  :moved
 }
 
 fn Market.swap_contents(edit self, at: Int) {

@@ -16,6 +16,9 @@ with keys.Keys, keys.KeyChecks = scene.test_keys()
 const recipes: List<[Int; 2]> = [[1, 0], [2, 0], [2, 1], [0, 1]]
 
 data Listing {
+  code: Text,
+  shop: Int = 0,  // its position in Model.shops
+  last_displayed: Int? = none,
   max_offer: Int? = none,
   top_up_at: Int? = none,
   is_paused: Bool = false,
@@ -37,11 +40,18 @@ fn Listing.stops_at(self) -> Int {
 }
 
 // What a play has to run into, or it tests less than it seems to.
-type Rarity = raise_short_of_share | cut_between_top_ups | idle_between_top_ups | cut_by_maximum
+type Rarity =
+  | raise_short_of_share
+  | cut_between_top_ups
+  | idle_between_top_ups
+  | cut_by_maximum
+  | move_with_sales
+  | move_while_held
+  | taken_code
 
 type Model {
   rng: random.Rng,
-  shop: Account,
+  shops: List<Account>,
   listings: List<Listing>,
   on_hand: [Int; 2] = [0, 0],
   ordered: [Int; 2] = [0, 0],
@@ -110,6 +120,8 @@ fn Model.step(edit self) {
     else => @set_limits(at, "top_up_at", if @rng.below(5) == 0 { none } else { @rng.below(6) })
   }
 
+  if @rng.below(4) == 0 { @place(at, @rng.below(2), "L{@rng.below(5)}") }
+
   scene.wait_for_division()
   @divide()
   @compare()
@@ -117,7 +129,7 @@ fn Model.step(edit self) {
 
 fn Model.sell(edit self, at: Int, quantity: Int) {
   @orders += 1
-  expect scene.report(@shop, "{@orders}", at + 1, quantity).status() == 201
+  expect scene.report(@shops[@listings[at].shop], "{@orders}", at + 1, quantity).status() == 201
   for item in 0..2 { @ordered[item] += quantity * recipes[at][item] }
 
   edit listing = @listings[at]
@@ -135,7 +147,9 @@ fn Model.confirm(edit self, at: Int) {
     listing.offered
   }
 
-  expect scene.confirm_at(@shop, at + 1, listing.revision, listing.held).status() == 200
+  listing.last_displayed = listing.held
+  expect scene.confirm_at(@shops[listing.shop], at + 1, listing.revision, listing.held).status()
+    == 200
 }
 
 fn Model.record(edit self, item: Int, change: Int) {
@@ -170,12 +184,44 @@ fn Model.set_limits(edit self, at: Int, name: Str, value: Int?) {
   @listings[at] = changed
 }
 
+// The storefront and the code may each be the ones that the listing already has.
+fn Model.place(edit self, at: Int, shop: Int, code: Str) {
+  reply = scene.move_to(@shops[shop], at + 1, "\"code\":\"{code}\"")
+  if [0, 1, 2, 3].any(
+    other => other != at and @listings[other].shop == shop and @listings[other].code == code
+  ) {
+    expect reply.text_at("code") == "code_taken"
+    @reached.add(:taken_code)
+    return
+  }
+
+  edit listing = @listings[at]
+  if shop != listing.shop {
+    if listing.held > 0 {
+      expect reply.text_at("code") == "still_on_sale"
+      @reached.add(:move_while_held)
+      return
+    }
+
+    if listing.sales > 0 { @reached.add(:move_with_sales) }
+    listing.last_displayed = none
+  }
+
+  expect reply.status() == 200
+  listing.shop = shop
+  listing.code = code
+}
+
 fn Model.compare(edit self) {
   shown = scene.seller().get("/listings")
   is_confirmed = @listings.all(each => each.held == each.offered)
   for at, listing in @listings {
     expect ["offered", "held", "revision"].map(name => shown.int_at("items.{at}.offer.{name}"))
       == [listing.offered, listing.held, listing.revision]
+    row = json.parse(shown.json_at("items.{at}"))
+    expect row.at("storefront_id").int() == @shops[listing.shop].id
+    expect row.at("code").text() == listing.code
+    expect row.at("last_displayed").opt_int() == listing.last_displayed
 
     could_have_more = not listing.is_paused
       and listing.max_offer != listing.offered
@@ -207,17 +253,22 @@ test "offers and shortfalls are those of the plain model, whatever the settings"
   set_time_limit(5m)
   seed = u64(each(1, 2, 3))
   test_db.run(main.main, database.Migrations.steps, () => {
-    shop = scene.add_account("Naver", "storefront")
+    (naver, coupang) = scene.add_storefronts()
     for sku in ["SOAP", "BOX"] { _ = scene.add_item(sku, 0) }
     for at, recipe in recipes {
       _ = scene.add_listing(
-        shop,
+        naver,
         "L{at}",
         [(1, recipe[0]), (2, recipe[1])].filter(part => part.1 > 0),
       )
     }
 
-    var model = Model { rng: random.new(seed), shop, listings: List.filled(4, Listing {}) }
+    var model = Model {
+      rng: random.new(seed),
+      shops: [naver, coupang],
+      listings: List.filled_by(4, at => Listing { code: "L{at}" }),
+    }
+
     for _ in 0..300 { model.step() }
     expect model.reached == Set.of(Rarity.all)
   })

@@ -194,3 +194,55 @@ test "a listing doesn't move while its old storefront may be selling any of it" 
     expect refusal(confirm_at(naver, a, 1, 0)) == "409 wrong_revision"
   })
 }
+
+// ## At the same time
+
+test "of several requests at once for one code on one storefront, one succeeds" {
+  with_server(() => {
+    ((naver, coupang), soap) = (add_storefronts(), add_item("SOAP", 0))
+    (a, b) = (add_listing(naver, "S", [(soap, 1)]), add_listing(coupang, "B", [(soap, 1)]))
+    replies = tasks.map_index(3, at => match at {
+      0 => move_to(coupang, a)
+      1 => change(b, `"code":"S"`)
+      else => post_listing(coupang, "S", [(soap, 1)])
+    })
+
+    expect replies.filter(reply => reply.status() >= 300).map(reply => refusal(reply))
+      == ["409 code_taken", "409 code_taken"]
+    expect coupang.client.get("/listings").body.count(`"code":"S"`) == 1
+  })
+}
+
+test "an order and a confirmation that race a move come before it, or get a 404" {
+  mover = each(0..3)
+  with_server(() => {
+    ((naver, coupang), soap) = (add_storefronts(), add_item("SOAP", 0))
+    a = open_listing(naver, "A", [(soap, 1)])
+    statuses = tasks.map_index(3, at => match (at + 3 - mover) % 3 {
+      0 => move_to(coupang, a).status()
+      1 => report(naver, "N-1", a, 1).status()
+      else => confirm_at(naver, a, 0, 0).status()
+    })
+
+    (ordered, confirmed) = (statuses[(mover + 1) % 3], statuses[(mover + 2) % 3])
+    expect statuses[mover] == 200 and ordered is 201 | 404 and confirmed is 200 | 404
+
+    orders = if ordered == 201 { 1 } else { 0 }
+    expect item_count(soap, "ordered") == orders
+    expect naver.client.get("/orders").int_at("items.size") == orders
+    expect coupang.client.get("/orders").int_at("items.size") == 0
+    expect not coupang.client.get("/listings/{a}").contains("last_displayed")
+  })
+}
+
+test "a confirmation that's retried under its key after a move shows and changes nothing new" {
+  with_server(() => {
+    ((naver, coupang), soap) = (add_storefronts(), add_item("SOAP", 0))
+    a = open_listing(naver, "A", [(soap, 1)])
+    keyed = scene.Account { id: naver.id, client: naver.client.with_header("idempotency-key", "k") }
+    first = confirm_at(keyed, a, 0, 0)
+    moved = move_to(coupang, a, `"code":"C"`)
+    expect first.status() == 200 and confirm_at(keyed, a, 0, 0).body == first.body
+    expect coupang.client.get("/listings/{a}").body == moved.body
+  })
+}
