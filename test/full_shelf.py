@@ -94,6 +94,17 @@ with running() as server:
     status, refusal = server.send(SELLER, "PATCH", last, {"is_paused": False})
     assert (status, refusal["code"]) == (409, "too_many_listings")
 
+    # A listing moves once it holds nothing. Naver has every other code.
+    other, other_token = server.add_storefront("Coupang")
+    status, refusal = server.send(SELLER, "PATCH", "/listings/1", {"storefront_id": other})
+    assert (status, refusal["code"]) == (409, "still_on_sale")
+    timed(SELLER, "PATCH", last, {"storefront_id": other, "code": "L-19999"})
+    assert [listing["code"] for listing in timed(other_token, "GET", "/listings")["items"]] == ["L-19999"]
+    assert timed(other_token, "GET", "/orders")["items"] == []
+    status, refusal = server.send(SELLER, "PATCH", last, {"storefront_id": shop})
+    assert (status, refusal["code"]) == (409, "code_taken")
+    timed(SELLER, "PATCH", last, {"storefront_id": shop, "code": "X" * 100})
+
     # All of the listings top up at once.
     run_sql(SET_LIMITS)
     timed(SELLER, "POST", f"/items/{BOX}/receipts", {"pieces": 1_000_000_000})
