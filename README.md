@@ -61,6 +61,28 @@ What's available is on hand less ordered, and may be negative. Going on from abo
     api $ADMIN_TOKEN /shortfalls
     # {"items":[{"item_id":2,"sku":"TOWEL","name":"수건","needed":50,"available":35,"short":15}]}
 
+## Moving a listing
+`PATCH /listings/:id` takes a new `code`, a new `storefront_id`, or both. A code can be corrected at
+any time. A listing moves only while no stock is held for it, since its old storefront may still be
+selling that, and otherwise the reply is a 409 `still_on_sale`. So pause it, and wait for that
+storefront to report its sales and confirm 0. Going on from above:
+
+    api $ADMIN_TOKEN /accounts '{"name":"Coupang","role":"storefront"}'
+    COUPANG=$(api $ADMIN_TOKEN /accounts/3/token '{}' | cut -d'"' -f4)
+    change() { curl -s -X PATCH "127.0.0.1:8080$1" -H "Authorization: Bearer $ADMIN_TOKEN" --json "$2"; echo; }
+
+    change /listings/3 '{"is_paused":true}'
+    api $NAVER /listings/3/confirmations '{"revision":2,"displayed":0}'
+    change /listings/3 '{"storefront_id":3,"code":"C1","is_paused":false}'
+    sleep 2; api $COUPANG /listings/3    # the last 35 towels are offered here
+    api $NAVER /listings/3               # 404
+    api $NAVER /orders                   # N-2 and N-3 are still Naver's
+
+The listing keeps its id, title, contents, settings and recent sales, and has no `last_displayed` or
+`confirmed_at` until its new storefront confirms. Earlier orders stay with the storefront that
+reported them, which can still read, repeat and cancel them. A code that another listing has on that
+storefront gets a 409 `code_taken`, and one that's been left behind can be used again.
+
 ## Connecting a storefront
 Each listing has an `offer`. `offered` is the quantity to display, `held` is the quantity that has
 stock set aside for it, and `revision` goes up whenever the offer is raised. Repeat these steps:
@@ -87,7 +109,7 @@ its own listings and orders.
 | `POST /items/:id/receipts`, `/items/:id/breakage` | warehouse | `pieces`, and optionally `note` |
 | `GET /items/:id/movements` | warehouse | Its receipts and breakage |
 | `POST /listings` | seller | `storefront_id`, `code`, `title`, `contents`, and optionally `max_offer` and `top_up_at` |
-| `PATCH /listings/:id` | seller | `title`, `is_paused`, `max_offer`, `top_up_at` |
+| `PATCH /listings/:id` | seller | `code`, `title`, `is_paused`, `max_offer`, `top_up_at`, and `storefront_id`, which changes only while nothing is held |
 | `PUT /listings/:id/contents` | seller | `contents`, while nothing is held |
 | `GET /listings`, `/listings/:id` | all | `?storefront_id=`, `?awaits_confirmation=true` |
 | `POST /listings/:id/confirmations` | storefront | `revision`, `displayed` |
@@ -153,23 +175,25 @@ breaks one is rolled back, and src/database.tests sends such changes.
   partway through a top-up. It can gain that mark only while its offer is that low. The database
   can't tell when the mark should be cleared.
 - What a listing holds falls only with a confirmation or an order in the same transaction, and only
-  as far as that says. Its contents don't change while it holds anything.
-- No count of pieces on hand is negative, and a storefront's reference names one order.
+  as far as that says. Its contents and its storefront don't change while it holds anything.
+- No count of pieces on hand is negative. A storefront's reference names one order, and its code names
+  one listing.
 
 Those checks count on each writer taking the shelf's lock. They can't tell who sent a confirmation,
 or for which revision. And nothing here can tell whether a storefront has counted its unreported
 sales, or displays what it confirms.
 
 **Only tested:** that shares and raises follow recent sales, after one unit each; the bottleneck
-ranking; the shortfalls; that a division follows each change that needs one; that the routes accept
-valid requests, and reply with what was saved; loading and locking; who may call what; and that a
-storefront can't learn another's codes, titles or references. The tests include:
+ranking; the shortfalls; what a move keeps and clears; that a division follows each change that needs
+one; that the routes accept valid requests, and reply with what was saved; loading and locking; who
+may call what; and that a storefront can't learn another's codes, titles or references. The tests
+include:
 - Generated shelves, on which the shares are compared with handing out one unit at a time, and the
   bottlenecks with the offers.
-- Random orders, receipts, confirmations and settings, after each of which the offers and shortfalls
+- Random orders, receipts, confirmations, settings and moves, after which the offers and shortfalls
   are compared with a plain model's.
 - Slow storefronts, played against separate books. They report sales late, lose replies, and
-  sometimes oversell.
+  sometimes oversell. In some plays the seller keeps trying to move their listings.
 - Each single fault that the simulator has during an order and during a cancellation, under
   `stet test --thorough`.
 - Generated runs of requests, none of which may trip one of the database's checks.
