@@ -129,26 +129,31 @@ Up to 20,000 listings can be on sale, each with up to 20 items and 1,000 pieces 
 holds up to a billion of an item, and an order has up to 100,000 units.
 
 ## What's proved, and what's tested
+After a change, the service divides the stock again. This *division* works out each listing's
+*share*, which is what it would be offered if no storefront had to confirm anything, and moves the
+offers toward those shares.
+
 **Proved,** of the functions that work out offers (src/offers.stet), for any stock and listings:
-- A division's raises, broken down into pieces, fit in the stock that was free.
-- After a division, all of the offers together fit in the stock that no order needs, and a paused
-  listing is offered nothing.
-- A division never lets go of held stock, and every raise has a new revision. Pausing, or lowering
-  `max_offer`, lets go of none either.
-- After a division, no offer is above its `max_offer`. A new `max_offer` cuts an offer to just that
-  number, if it was higher.
-- A division doesn't raise a listing that's between top-ups. It keeps a top-up going exactly when the
-  offer is still short of its share. What a change of settings does to a top-up is only tested.
-- A division hands the stock out. Its shares leave too little for any listing on sale to have another
-  unit, unless it has stopped at its `max_offer`, or between top-ups at its offer. No offer is cut
-  below its share, and each reaches it unless the listing awaits confirmation or one of its items has
-  too few free. If nothing awaits confirmation afterward, no listing on sale could be offered another
-  unit, unless it's at its `max_offer` or between top-ups. That the shares follow sales is only
-  tested.
+- A division's raises, broken down into pieces, fit in the stock that was free. Each has a new
+  revision.
+- After a division, all of the offers together fit in the stock that no order needs. What's held may
+  not: after a loss, storefronts may be displaying more than there is until they confirm their cuts.
+- After a division, a paused listing is offered nothing, and no offer is above its `max_offer`. A new
+  `max_offer` cuts a higher offer to just that number.
+- Dividing, pausing and lowering `max_offer` free no held stock. An order frees no more held units
+  than it takes.
 - A confirmation is accepted exactly when it has the current revision and is no more than what's
-  held. It leaves held the larger of what's displayed and what's offered.
+  held. The listing then holds what's displayed or what's offered, whichever is more.
+- A division doesn't raise a listing that's between top-ups. It ends a top-up exactly when the offer
+  reaches its share.
+- A division cuts no offer below its share. It raises each to its share, unless the listing has a cut
+  to confirm or too few of one of its items are free.
+- No wanted stock sits idle. If a division leaves no cut to confirm on any listing, too little is left
+  to offer any listing another unit, unless it's paused, at its `max_offer` or between top-ups.
 - Working out a division never loops forever.
-- An order lets go of no more held units than it takes.
+
+That the shares are fair isn't proved: giving everything to one listing would meet these rules. It's
+only tested that each gets one unit first, and that the rest follows recent sales.
 
 **Proved,** of the functions that work out an order's pieces (src/counts.stet):
 - An order sets aside its quantity times each of its listing's pieces, and keeps that list.
@@ -157,9 +162,9 @@ holds up to a billion of an item, and an order has up to 100,000 units.
 - An open order ships exactly when all of its pieces are on hand. They leave the shelf once, and
   what's left for listings stays the same.
 
-The proofs stop at those functions, and are about calls that return. They don't show that a route
-passes the right rows or saves the answer. Of saving, it's proved only that a division's offers are
-put in order of id, each beside its own id, as the statement needs.
+These proofs cover the answers that those functions work out. They don't show that a request always
+gets an answer, that the right rows are read, or that the answer is saved. One step of saving is
+proved: a division's offers are sent to the database in order, each with its own listing's id.
 
 **Checked by the database, on every write by any route or job.** These aren't proved. A change that
 breaks one is rolled back, and src/database.tests sends such changes.
@@ -183,11 +188,11 @@ Those checks count on each writer taking the shelf's lock. They can't tell who s
 or for which revision. And nothing here can tell whether a storefront has counted its unreported
 sales, or displays what it confirms.
 
-**Only tested:** that shares and raises follow recent sales, after one unit each; the bottleneck
-ranking; the shortfalls; what a move keeps and clears; that a division follows each change that needs
-one; that the routes accept valid requests, and reply with what was saved; loading and locking; who
-may call what; and that a storefront can't learn another's codes, titles or references. The tests
-include:
+**Only tested:** that shares and raises follow recent sales; the bottleneck ranking; the shortfalls;
+what a change of settings does to a top-up; what a move keeps and clears; that a division follows each
+change that needs one; that the routes accept valid requests, and reply with what was saved; loading
+and locking; who may call what; and that a storefront can't learn another's codes, titles or
+references. The tests include:
 - Generated shelves, on which the shares are compared with handing out one unit at a time, and the
   bottlenecks with the offers.
 - Random orders, receipts, confirmations, settings and moves, after which the offers and shortfalls
