@@ -40,3 +40,69 @@ NOTES.md names each of these, so none is counted as a bug. Each was seen, and co
 5. **One mistyped order takes other storefronts off sale.** Naver and Coupang hold 10 each, and Naver
    reports 100,000. Coupang is cut to 0 at once. After the order is canceled, Coupang stays at 0 until
    it has confirmed. Should an order that far over its hold wait for the seller?
+
+## 2027-01-07, second review, at e80eb2c
+**One bug was found.** This review looked where the first didn't, on the built program with Postgres.
+
+### Bug: a fast clock on the server stalls the offers, even after the clock is corrected
+**Input.** Make a storefront, an item and one listing of a single piece, with no stock. Run the server
+with its clock ahead of the database's, as can happen when they're on different machines, and record a
+receipt of 100. (The program is linked statically, so its clock was shifted by ptrace.)
+
+**The right answer.** The listing is offered 100 within about a second, as NOTES.md says. Rule 10 says
+that wanted stock doesn't sit idle, and nothing asks for the two clocks to agree. At the least, offers
+should follow changes again once the clock is right.
+
+**What it did.**
+- With the clock 30 s fast, the offer took 30.8 s. With it 30 s slow, it took 0.8 s.
+- With it 9 hours fast, as when Korean time is taken for UTC, the offer stayed at 0.
+- It stayed at 0 after a restart **with the right clock**. Another receipt of 50, a new listing,
+  breakage of 1, pausing and resuming, a second restart and the hourly job changed no offer. When the
+  trial ended, three minutes later, 149 pieces were `free` and both listings were offered 0. The
+  database had the next division due in nearly 9 hours.
+- Nothing warned of it. Every request succeeded, `/healthz` said `ok`, and the log had no complaint.
+
+### Also tried, with no bug
+- Upgrades from the builds at 28c8410, 1f19193 and 51dbdfe, each after 250 random steps, and then 350
+  more through the old and new builds side by side. Records, tokens and an `Idempotency-Key` carried
+  over, with no 500. Account 1's stored token was ended, and the two oldest builds wouldn't restart.
+- Sales aging, by backdating an order and the hourly timer. The sale counted until it was 14 days old,
+  and then offers of 90 and 10 settled at 50 each.
+- Odd `PATCH` bodies (repeated or unknown fields, EUC-KR), references with URL characters, another
+  caller's `next`, and one key across items, routes, accounts and a replaced token.
+- 20,000 listings with five orders a second and four storefronts confirming. No order or confirmation
+  took over 0.4 s. With 2,000,000 old orders and 200,000 retired listings added, a page of `GET /items`
+  took 15 s, and each other request tried took under a second.
+- `GET /bottlenecks` with 200,000 shared items that are all sold out. It answers in 2 s if their names
+  have 100 Hangul characters, but gets a 507 if they have 200, and it has no pages. The limits allow
+  that shelf, but no real seller would have it.
+
+Not tried: a database failover, and a connection pooler.
+
+### More for the owner to decide
+Each was seen, and none breaks a written rule. Worst first:
+
+6. **Canceling part of an order cancels all of it, for good.** Order 5, and cancel it with the body
+   `{"quantity":1}`. The reply is a 200, and all 5 are offered again while the customer is owed 4.
+   Reporting it again doesn't reopen it. Shipping with that body ships all 5. Should those two routes
+   refuse a body, as the others refuse an unknown field?
+7. **A mistyped receipt goes on sale at once, and can only be corrected as breakage.** With 20 on hand
+   and two listings, enter 1,000 for 100, and then break 900. Each still holds 510 until it confirms.
+   An order for 300, with 120 on hand, shows `oversold` 0. Should such an order be marked, and should a
+   correction be told apart from breakage?
+8. **Reducing an order as NOTES.md says can take another storefront off sale.** Naver and Coupang hold
+   10 each. Naver sells 10, and reduces that to 9. The new order shows `oversold` 9, and Coupang is cut
+   to 0 until it confirms, though 11 are left. Should an order's quantity be reducible?
+9. **One unconfirmed unit idles half of a delivery.** Naver is cut from 10 to 9 and doesn't confirm.
+   1,000 arrive, and 499 stay free until it does, or the seller pauses its listing. Should they be lent?
+10. **A top-up can end just before the delivery that it needed.** A listing with `top_up_at` 10 and
+    `max_offer` 500 gets 11 of the first 22. When 1,000 more arrive, it stays at 11 and the other listing
+    gets 1,011. Should a receipt begin a top-up?
+11. **The shortfalls warn too late for listings with no `max_offer`.** Two such listings sell 998 of
+    1,000, and the shortfalls are empty. Should recent sales count toward `needed`?
+12. **A run of oversold orders is slow on the largest shelf.** With 20,000 listings that share a box,
+    1,000 one-unit orders took 17 to 63 s when oversold, and under 3 s when held. With 2,000 listings it
+    was 6 s at most. On another full shelf, 2,000 orders from 300 callers, 1,355 of them oversold, took
+    129 s, and 55 got a 503. Is that fast enough for a flash sale?
+13. **`GET /orders?storefront_id=3` gives the seller every storefront's orders,** with no error, though
+    that filter works on `/listings`. Should it filter, or be refused?
