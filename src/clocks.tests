@@ -1,0 +1,70 @@
+// Scenes in which the clocks of the server and the database are wrong, or disagree.
+import keys
+import server/db
+import server/scenarios { TestClient, TestHost, becomes_true, host, kill, start }
+import server/test_db
+import ./database
+import ./main
+import ./scene { add_account, add_item, open_listing, record, seller }
+
+with scenarios
+with keys.Keys, keys.KeyChecks = scene.test_keys()
+
+// Listing 1 is a single of item 1, of which there's none yet.
+fn with_single(steps: fn()) {
+  test_db.run(main.main, database.Migrations.steps, () => {
+    _ = open_listing(add_account("Naver", "storefront"), "A", [(add_item("SOAP", 0), 1)])
+    steps()
+  })
+}
+
+// The database goes by the clock of the scene's first machine, so this one has a clock of its own.
+fn start_copy(name: Str, ahead_by: Duration) -> TestHost {
+  machine = host(name)
+  machine.move_clock(ahead_by)
+  url = test_db.url.replace("127.0.0.1", "server")
+  machine.start_service("HOST=0.0.0.0 HOSTS={name} PORT=8090 DATABASE_URL={url}")
+  machine
+}
+
+fn receive(client: TestClient, pieces: Int) {
+  expect client.post("/items/1/receipts", "\{\"pieces\":{pieces}}").status() == 200
+}
+
+fn is_offered_within(time: Duration, client: TestClient, units: Int) -> Bool {
+  becomes_true(time, () => client.get("/listings/1").int_at("offer.offered") == units)
+}
+
+test "offers follow a receipt under a wrong clock, and after a restart with the right one" {
+  ahead_by = each(9h, 30s, -9h)
+  with_single(() => {
+    kill()
+    (wrong, client) = (start_copy("wrong", ahead_by), seller().with_host("wrong"))
+    receive(client, 100)
+    expect is_offered_within(2s, client, 100)
+
+    wrong.kill()
+    start([])
+    receive(seller(), 50)
+    expect is_offered_within(2s, seller(), 150)
+  })
+}
+
+// Earlier builds set the time of a division by their own clock.
+fn postpone_division(by: Duration) {
+  with db.Pool = db.new_pool(), db.Db = test_db.of_scene() {
+    expect db.execute("update division set due_at = now() + {by}") == 1
+  }
+}
+
+test "a database that an earlier build left stalled catches up, with no further change" {
+  with_single(() => {
+    _ = record(1, "receipts", 100)
+    kill()
+    postpone_division(9h)
+    expect test_db.rows("select offered from listing") == [["0"]]
+
+    start([])
+    expect is_offered_within(5s, seller(), 100)
+  })
+}
