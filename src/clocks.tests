@@ -1,7 +1,8 @@
 // Scenes in which the clocks of the server and the database are wrong, or disagree.
 import keys
+import random
 import server/db
-import server/scenarios { TestClient, TestHost, becomes_true, host, kill, start }
+import server/scenarios { TestClient, TestHost, becomes_true, host, kill, main_host, start, wait }
 import server/test_db
 import ./database
 import ./main
@@ -66,5 +67,39 @@ test "a database that an earlier build left stalled catches up, with no further 
 
     start([])
     expect is_offered_within(5s, seller(), 100)
+  })
+}
+
+const clock_errors: List<Duration> = [3s, 30s, 9h, 400 * 24h, -3s, -30s, -9h, -400 * 24h]
+
+// Each round disturbs a clock just before a receipt, or while its division is waiting.
+test "offers follow each change, whichever clocks are wrong and whenever they're changed" {
+  set_time_limit(2m)
+  var rng = random.new(u64(each(1, 2, 3)))
+  with_single(() => {
+    kill()
+    names = ["first", "second"]
+    copies = names.map(name => start_copy(name, clock_errors[rng.below(clock_errors.size)]))
+    for round in 1..=40 {
+      client = seller().with_host(names[rng.below(2)])
+      is_waiting = rng.below(2) == 0
+      if is_waiting { receive(client, 1) }
+
+      (machine, error) = (copies[rng.below(2)], clock_errors[rng.below(clock_errors.size)])
+      match rng.below(4) {
+        0 => machine.move_clock(error)
+        1 => {
+          machine.kill()
+          machine.move_clock(error)
+          machine.start()
+        }
+        2 => main_host().move_clock(error)
+        else => postpone_division(error)
+      }
+
+      if not is_waiting { receive(client, 1) }
+      expect is_offered_within(2s, client, round)
+      wait(Duration.from_ms(rng.below(1_000)))
+    }
   })
 }
