@@ -27,11 +27,14 @@ The ticket on moving a listing left this open, so it was decided here. The owner
     listing on sale could have another unit, unless it's at its `max_offer` or between top-ups.
 11. Moving a listing changes no order, and no count of pieces on hand or ordered.
 12. No storefront ever has two listings with the same code.
+13. Offers keep following changes, whatever a server's clock says.
 
 ## Other rules
 - Offers follow a change within about a second, and follow aging sales within an hour. Pausing a
   listing, lowering its `max_offer` below its offer, or a loss that leaves too little for the offers,
   cuts them before the reply.
+- Every date and time is the database's. If its clock is set back, or an older build with a fast
+  clock has stalled the offers, they catch up within about two seconds, and the log says so.
 - Every listing gets one unit while stock lasts, best sellers first and then oldest first. The rest
   goes in proportion to recent units sold, plus one: each further unit goes to the listing that has
   the fewest for its sales, in that same order in a tie. What a bundle can't use goes to the others.

@@ -199,6 +199,7 @@ references. The tests include:
   are compared with a plain model's.
 - Slow storefronts, played against separate books. They report sales late, lose replies, and
   sometimes oversell. In some plays the seller keeps trying to move their listings.
+- Two copies of the server whose clocks, and the database's, jump forward and back around receipts.
 - Each single fault that the simulator has during an order and during a cancellation, under
   `stet test --thorough`.
 - Generated runs of requests, none of which may trip one of the database's checks.

@@ -197,6 +197,11 @@ Division is tables.Shared { name = "division" }
 
 pub fn division(_: Turn) -> sql.Writable<Division, sql.Everyone> { Division.rows() }
 
+// The row, if it isn't due within that time. The job isn't at work on it, so this needs no Turn.
+pub fn distant_division(time: Duration) -> sql.Writable<Division, sql.Everyone> {
+  Division.rows().where("due_at > clock_timestamp() + {time}")
+}
+
 pub fn division_times() -> jobs_sql.Times<Division, tables.Nobody> {
   jobs_sql.times(Division.whole(), "due_at", key: "id")
 }

@@ -1,8 +1,11 @@
 // Scenes in which the clocks of the server and the database are wrong, or disagree.
 import keys
 import random
+import sql
 import server/db
-import server/scenarios { TestClient, TestHost, becomes_true, host, kill, main_host, start, wait }
+import server/scenarios {
+  TestClient, TestHost, becomes_true, checkpoint, host, kill, main_host, start, wait,
+}
 import server/test_db
 import ./database
 import ./main
@@ -51,12 +54,12 @@ test "offers follow a receipt under a wrong clock, and after a restart with the 
   })
 }
 
-// Earlier builds set the time of a division by their own clock.
-fn postpone_division(by: Duration) {
-  with db.Pool = db.new_pool(), db.Db = test_db.of_scene() {
-    expect db.execute("update division set due_at = now() + {by}") == 1
-  }
+fn change_one_row(statement: sql.Statement) {
+  with db.Pool = db.new_pool(), db.Db = test_db.of_scene() { expect db.execute(statement) == 1 }
 }
+
+// Earlier builds set the time of a division by their own clock.
+fn postpone_division(by: Duration) { change_one_row("update division set due_at = now() + {by}") }
 
 test "a database that an earlier build left stalled catches up, with no further change" {
   with_single(() => {
@@ -65,8 +68,10 @@ test "a database that an earlier build left stalled catches up, with no further 
     postpone_division(9h)
     expect test_db.rows("select offered from listing") == [["0"]]
 
+    since = checkpoint()
     start([])
     expect is_offered_within(5s, seller(), 100)
+    expect since.was_logged("a wrong clock")
   })
 }
 
@@ -101,5 +106,32 @@ test "offers follow each change, whichever clocks are wrong and whenever they're
       expect is_offered_within(2s, client, round)
       wait(Duration.from_ms(rng.below(1_000)))
     }
+  })
+}
+
+// Nothing asks for a division when a sale stops being recent, or for this receipt.
+fn receive_unannounced() {
+  change_one_row("""
+    with added as (
+      insert into movement (item_id, kind, pieces, recorded_by) values (1, 'receipt', 5, 1))
+    update item set on_hand = 5
+    """)
+}
+
+test "the hourly division goes on after a wrong clock is corrected" {
+  set_time_limit(2m)
+  (error, wrong) = (each(30 * 24h, -30 * 24h), each("copy", "server"))
+  with_single(() => {
+    kill()
+    _ = start_copy("copy", 0s)
+    host(wrong).move_clock(error)
+    wait(61m, jumps: 4)
+    wait(30s)
+    host(wrong).move_clock(-error)
+    wait(30s)
+
+    receive_unannounced()
+    wait(1h, jumps: 4)
+    expect is_offered_within(30s, seller().with_host("copy"), 5)
   })
 }

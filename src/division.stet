@@ -4,6 +4,7 @@
 // all of them together. Until then the old offers still fit. A change that leaves too little stock
 // for them doesn't wait for the job.
 import sql { Row }
+import tasks
 import server/db { Tx }
 import server/http
 import server/jobs_sql
@@ -40,8 +41,25 @@ fn divide_as_requested(_: Text, edit tx: Tx, _key: Str) {
 // The job locks this row before it takes its turn. The condition keeps a request from waiting for
 // that lock, which would be a deadlock.
 pub fn request(edit tx: Tx, turn: Turn) {
-  due_at = Clock.now() + gathering_time
-  tx.execute("update {access.division(turn)} set due_at = {due_at} where due_at is null")
+  tx.execute("""
+    update {access.division(turn)} set due_at = clock_timestamp() + {gathering_time}
+    where due_at is null
+    """)
+}
+
+// A division can be left far in the future if the database's clock is set back, or by an older
+// build, which goes by its own. No request would move it, and there may be no further request.
+pub fn watch_for_stalls() {
+  loop {
+    moved = db.execute("""
+      update {access.distant_division(gathering_time)} set due_at = clock_timestamp()
+      """)
+    if moved > 0 {
+      Log.line("a wrong clock had put off the next division, so it's now due")
+    }
+
+    if tasks.sleep(1s) != :woke { return }
+  }
 }
 
 // Call this after a change that leaves less of these items available.

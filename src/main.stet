@@ -22,6 +22,8 @@
 // 11. A move leaves orders and counts alone: only_an_orders_status_changes,
 //     counts_match_the_records, and tests that compare them before and after.
 // 12. A storefront's codes differ: a unique key on the two.
+// 13. Offers follow changes under any clock: package.stet's limit on Clock.now,
+//     division.watch_for_stalls, and clocks.tests.
 
 import cores
 import keys
@@ -49,6 +51,7 @@ fn add_routes(edit router: http.Router<Text>) {
   shortfalls.add_routes(edit router)
   router.background(division.run_when_requested)
   router.background(division.request_hourly)
+  router.background(division.watch_for_stalls)
   router.health("/healthz", () => true)
 }
 
