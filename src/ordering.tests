@@ -1,6 +1,6 @@
 // Scenes about what an order's routes accept and show.
 import keys
-import server/scenarios
+import server/scenarios { BodyType }
 import server/test_db
 import ./database
 import ./main
@@ -37,5 +37,33 @@ test "asking to cancel or ship part of an order is refused, and leaves it open" 
 
     expect close(seller(), report(naver, "N-2", a, 5).int_at("id"), "ship").status() == 200
     expect item_count(soap, "on_hand") == 15
+  })
+}
+
+// Every string of up to three of these, which makes JSON of each kind, and much that isn't JSON.
+const body_parts: List<Text> = ["", "\{", "}", "[]", " \n", "null", `"quantity":5`, "quantity=1"]
+
+fn all_bodies() -> Set<Text> {
+  Set.of(body_parts.flat_map(a => body_parts.flat_map(b => body_parts.map(c => a + b + c))))
+}
+
+test "only no body or an empty object closes an order, whatever type the body is said to have" {
+  set_time_limit(2m)
+  (how, body_type) = (each("cancel", "ship"), each(BodyType.json, BodyType.form, BodyType.text))
+  with_server(() => {
+    (naver, soap) = (add_account("Naver", "storefront"), add_item("SOAP", 100))
+    a = open_listing(naver, "A", [(soap, 1)])
+    var order = report(naver, "0", a, 5)
+    for body in all_bodies() {
+      id = order.int_at("id")
+      reply = seller().post("/orders/{id}/{how}", body, body_type)
+      if body.is_empty() or body.replace(" \n", "") == "\{}" {
+        expect reply.status() == 200 and reply.text_at("status") != "open"
+        order = report(naver, "{id}", a, 5)
+      } else {
+        expect reply.status() == 400
+        expect seller().get("/orders/{id}").body == order.body
+      }
+    }
   })
 }
