@@ -28,6 +28,7 @@ The ticket on moving a listing left this open, so it was decided here. The owner
 11. Moving a listing changes no order, and no count of pieces on hand or ordered.
 12. No storefront ever has two listings with the same code.
 13. Offers keep following changes, whatever a server's clock says.
+14. A request to cancel or ship part of an order never closes it.
 
 ## Other rules
 - Offers follow a change within about a second, and follow aging sales within an hour. Pausing a

@@ -115,8 +115,8 @@ its own listings and orders.
 | `POST /listings/:id/confirmations` | storefront | `revision`, `displayed` |
 | `POST /orders` | storefront | `reference`, `listing_id`, `quantity` |
 | `GET /orders`, `/orders/:id` | all | `?status=` (`open`, `shipped` or `canceled`), `?reference=` |
-| `POST /orders/:id/cancel` | storefront, seller | |
-| `POST /orders/:id/ship` | warehouse | |
+| `POST /orders/:id/cancel` | storefront, seller | No body, or `{}` |
+| `POST /orders/:id/ship` | warehouse | No body, or `{}` |
 | `GET /bottlenecks` | seller | Shared items, with the one that limits the most listings first. A listing whose share would reach its `max_offer` in a top-up isn't limited |
 | `GET /shortfalls` | seller | Items to reorder, by id, with the pieces `needed`, `available` and `short` |
 | `GET /healthz` | no token | |
@@ -124,6 +124,9 @@ its own listings and orders.
 Lists other than the bottlenecks come in pages of up to 500 (`?limit=`). Pass a page's `next` as
 `?after=`. Send an `Idempotency-Key` header with a receipt or breakage, so that a retry within a day
 counts once.
+
+An order is canceled or shipped whole. On those routes any body but an empty object, such as
+`{"quantity":1}`, gets a 400 and changes nothing.
 
 Up to 20,000 listings can be on sale, each with up to 20 items and 1,000 pieces of each. The shelf
 holds up to a billion of an item, and an order has up to 100,000 units.

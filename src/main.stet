@@ -24,6 +24,7 @@
 // 12. A storefront's codes differ: a unique key on the two.
 // 13. Offers follow changes under any clock: package.stet's limit on Clock.now,
 //     division.watch_for_stalls, and clocks.tests.
+// 14. An order is closed only whole: orders.check_whole_order, and ordering.tests.
 
 import cores
 import keys

@@ -154,12 +154,33 @@ fn report_order(storefront: Storefront, edit tx: Tx, new: NewOrder) -> http.Resp
 
 // ## Closing
 
+data NoFields is Json {}
+
+// Any body but an empty object gets a 400, since it may be asking for part of the order.
+fn check_whole_order(body: http.Body, fields: http.Later<NoFields>) {
+  if not body.bytes.is_empty() { _ = fields.read() }
+}
+
 // The pieces become free, and don't go back to the listing, whose contents may have changed.
-fn cancel(desk: SalesDesk, edit tx: Tx, id: Int) -> Order {
+fn cancel(
+  desk: SalesDesk,
+  edit tx: Tx,
+  id: Int,
+  body: http.Body,
+  fields: http.Later<NoFields>,
+) -> Order {
+  check_whole_order(body, fields)
   close(desk.caller, edit tx, id, Counts.cancel)
 }
 
-fn ship(staff: Warehouse, edit tx: Tx, id: Int) -> Order {
+fn ship(
+  staff: Warehouse,
+  edit tx: Tx,
+  id: Int,
+  body: http.Body,
+  fields: http.Later<NoFields>,
+) -> Order {
+  check_whole_order(body, fields)
   close(staff.caller, edit tx, id, Counts.ship)
 }
 
