@@ -347,6 +347,15 @@ test "an older listing moves once it's confirmed at 0, and leaves its orders beh
   })
 }
 
+test "an older order shows no unfillable, and can still be canceled or shipped" {
+  how = each("cancel", "ship")
+  test_db.run(main.main, Migrations.steps[..first_release], inserts: [old_rows], () => {
+    expect seller().get("/orders/1").contains(`"unfillable":null`)
+    closed = close(seller(), 1, how)
+    expect closed.status() == 200 and closed.contains(`"unfillable":null`)
+  })
+}
+
 test "an upgrade ends the first account's stored token, and no other" {
   tokens: Sql = "update account set token_hash = sha256(name::bytea)"
   test_db.run(main.main, Migrations.steps[..first_release], inserts: [old_rows, tokens], () => {

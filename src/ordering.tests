@@ -1,12 +1,12 @@
 // Scenes about what an order's routes accept and show.
 import keys
-import server/scenarios { BodyType }
+import server/scenarios { BodyType, Reply }
 import server/test_db
 import ./database
 import ./main
 import ./scene {
-  add_account, add_item, close, item_count, offered, open_listing, report, seller,
-  wait_for_division,
+  add_account, add_item, add_listing, add_storefronts, close, item_count, offered, open_listing,
+  record, report, seller, wait_for_division,
 }
 
 with scenarios
@@ -65,5 +65,74 @@ test "only no body or an empty object closes an order, whatever type the body is
         expect seller().get("/orders/{id}").body == order.body
       }
     }
+  })
+}
+
+// ## Orders that can't be filled
+
+// Naver's single and Coupang's, of one soap that has 20 on hand.
+fn open_singles(naver: scene.Account, coupang: scene.Account) -> (Int, Int, Int) {
+  soap = add_item("SOAP", 0)
+  (a, b) = (add_listing(naver, "A", [(soap, 1)]), add_listing(coupang, "B", [(soap, 1)]))
+  record_and_wait(soap, "receipts", 20)
+  (soap, a, b)
+}
+
+fn record_and_wait(item: Int, kind: Str, pieces: Int) {
+  expect record(item, kind, pieces).status() == 200
+  wait_for_division()
+}
+
+fn held(listing: Int) -> Int { seller().get("/listings/{listing}").int_at("offer.held") }
+
+// A new order's `oversold` and `unfillable`.
+fn warnings(order: Reply) -> (Int, Int) {
+  expect order.status() == 201
+  wait_for_division()
+  (order.int_at("oversold"), order.int_at("unfillable"))
+}
+
+test "an order within its hold shows what the shelf couldn't fill, and always will" {
+  with_server(() => {
+    (naver, coupang) = add_storefronts()
+    (soap, a, b) = open_singles(naver, coupang)
+    record_and_wait(soap, "receipts", 1_000)
+    record_and_wait(soap, "breakage", 900)
+    expect offered([a, b]) == [60, 60] and [held(a), held(b)] == [510, 510]
+
+    order = report(naver, "N-1", a, 300)
+    expect warnings(order) == (0, 180) and held(a) == 210
+    other = report(coupang, "C-1", b, 5)
+    expect warnings(other) == (0, 5)
+
+    record_and_wait(soap, "receipts", 1_000)
+    id = order.int_at("id")
+    expect seller().get("/orders/{id}").int_at("unfillable") == 180
+    expect naver.client.get("/orders").int_at("items.0.unfillable") == 180
+    expect report(naver, "N-1", a, 300).int_at("unfillable") == 180
+    expect close(seller(), id, "ship").int_at("unfillable") == 180
+    expect close(coupang.client, other.int_at("id"), "cancel").int_at("unfillable") == 5
+  })
+}
+
+test "a bundle is filled in whole units, as far as its scarcest item goes" {
+  with_server(() => {
+    naver = add_account("Naver", "storefront")
+    (soap, towel) = (add_item("SOAP", 10), add_item("TOWEL", 10))
+    gift = open_listing(naver, "GIFT", [(soap, 2), (towel, 1)])
+    record_and_wait(soap, "breakage", 3)
+    expect offered([gift]) == [3] and held(gift) == 5
+
+    expect warnings(report(naver, "N-1", gift, 2)) == (0, 0)
+    expect warnings(report(naver, "N-2", gift, 4)) == (1, 3)
+  })
+}
+
+test "an oversold order may be fillable, and leave too little for one that was held" {
+  with_server(() => {
+    (naver, coupang) = add_storefronts()
+    (_, a, b) = open_singles(naver, coupang)
+    expect warnings(report(naver, "N-1", a, 13)) == (3, 0) and held(b) == 10
+    expect warnings(report(coupang, "C-1", b, 10)) == (0, 3)
   })
 }
