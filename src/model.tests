@@ -48,6 +48,8 @@ type Rarity =
   | move_with_sales
   | move_while_held
   | taken_code
+  | held_but_unfillable
+  | oversold_but_fillable
 
 type Model {
   rng: random.Rng,
@@ -129,8 +131,16 @@ fn Model.step(edit self) {
 
 fn Model.sell(edit self, at: Int, quantity: Int) {
   @orders += 1
-  expect scene.report(@shops[@listings[at].shop], "{@orders}", at + 1, quantity).status() == 201
-  for item in 0..2 { @ordered[item] += quantity * recipes[at][item] }
+  order = scene.report(@shops[@listings[at].shop], "{@orders}", at + 1, quantity)
+  var unfillable = 0
+  for _ in 0..quantity {
+    if not fits(at, [@available(0), @available(1)]) { unfillable += 1 }
+    for item in 0..2 { @ordered[item] += recipes[at][item] }
+  }
+
+  expect order.status() == 201 and order.int_at("unfillable") == unfillable
+  if unfillable > order.int_at("oversold") { @reached.add(:held_but_unfillable) }
+  if unfillable < order.int_at("oversold") { @reached.add(:oversold_but_fillable) }
 
   edit listing = @listings[at]
   listing.sales += quantity
