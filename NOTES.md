@@ -29,6 +29,7 @@ The ticket on moving a listing left this open, so it was decided here. The owner
 12. No storefront ever has two listings with the same code.
 13. Offers keep following changes, whatever a server's clock says.
 14. A request to cancel or ship part of an order never closes it.
+15. No new order shows `unfillable` 0 unless all of its pieces were available.
 
 ## Other rules
 - Offers follow a change within about a second, and follow aging sales within an hour. Pausing a

@@ -96,6 +96,16 @@ stock set aside for it, and `revision` goes up whenever the offer is raised. Rep
 A 409 for `wrong_revision` or `more_than_held` means that you should start again from step 1. A listing
 whose offer was cut isn't raised again until it has confirmed.
 
+## Orders that may not be filled
+An order is recorded even if there's too little stock for it. Two of its fields warn of that. Both count
+its units, and neither changes afterward.
+
+- `oversold` is how many weren't held for its listing. They may still be on the shelf.
+- `unfillable` is how many couldn't be made from what was available just before the order was recorded.
+  That's on hand less ordered, whatever listings hold, and a bundle goes by its scarcest item. So with
+  120 available, an order for 300 shows 180, even if its listing held 510 and `oversold` is 0. It's null
+  on an order that an older build recorded.
+
 ## Routes
 Send a bearer token. The seller may also do all that the warehouse does, and a storefront reaches only
 its own listings and orders.
@@ -160,6 +170,8 @@ only tested that each gets one unit first, and that the rest follows recent sale
 
 **Proved,** of the functions that work out an order's pieces (src/counts.stet):
 - An order sets aside its quantity times each of its listing's pieces, and keeps that list.
+- Its `unfillable` is its quantity less the most whole units, up to that quantity, that the available
+  pieces can make. If that's 0, enough of its items are on hand for it and every other open order.
 - Canceling an open order frees exactly those pieces, whatever has been ordered since. Canceling it
   again frees nothing, and only a shipped order can't be canceled.
 - An open order ships exactly when all of its pieces are on hand. They leave the shelf once, and
@@ -198,8 +210,8 @@ and locking; who may call what; and that a storefront can't learn another's code
 references. The tests include:
 - Generated shelves, on which the shares are compared with handing out one unit at a time, and the
   bottlenecks with the offers.
-- Random orders, receipts, confirmations, settings and moves, after which the offers and shortfalls
-  are compared with a plain model's.
+- Random orders, receipts, confirmations, settings and moves, after which the offers, the shortfalls
+  and each order's `unfillable` are compared with a plain model's.
 - Slow storefronts, played against separate books. They report sales late, lose replies, and
   sometimes oversell. In some plays the seller keeps trying to move their listings.
 - Two copies of the server whose clocks, and the database's, jump forward and back around receipts.

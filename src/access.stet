@@ -165,7 +165,7 @@ pub type Orders {}
 
 Orders is tables.Shared {
   name = "orders"
-  fixed = ["storefront_id", "reference", "listing_id", "quantity"]
+  fixed = ["storefront_id", "reference", "listing_id", "quantity", "unfillable"]
 }
 
 pub Orders is row_ids.Table {

@@ -17,6 +17,22 @@ spec fn Counts.available(self, item: ItemId) -> Int { @on_hand.count(item) - @or
 
 pub type Refusal = already_shipped | already_canceled | not_on_hand(ItemId)
 
+// How many units of a new order can't be made from what's available. Ask before placing it.
+pub fn Counts.unfillable(self, contents: Contents, quantity: Size) -> Size {
+  claim result <= quantity
+
+  // The other units can be made, and one more couldn't.
+  claim result == quantity
+    or every item, pieces in contents { (quantity - result) * pieces <= @available(item) }
+
+  claim result == 0
+    or any item, pieces in contents { (quantity - result + 1) * pieces > @available(item) }
+
+  var available = copy @on_hand
+  available.remove(@ordered)
+  quantity - available.units_of(contents, quantity)
+}
+
 // `contents` is the listing's, as it is now.
 pub fn Counts.place(edit self, contents: Contents, quantity: Size) -> Order {
   claim result.status == :open and identical(@on_hand, old @on_hand)
@@ -109,4 +125,20 @@ pub fn cancellation_leaves_no_trace(
 
   with_first.on_hand.count(item) == without_first.on_hand.count(item)
     and with_first.ordered.count(item) == without_first.ordered.count(item)
+}
+
+// After an order with nothing unfillable, the shelf has enough of its items for every open order.
+pub fn fillable_order_is_on_the_shelf(
+  counts: Counts,
+  contents: Contents,
+  quantity: Size,
+  item: ItemId,
+) -> Bool {
+  claim result
+
+  var after = copy counts
+  order = after.place(contents, quantity)
+  counts.unfillable(contents, quantity) > 0
+    or order.pieces.count(item) == 0
+    or after.ordered.count(item) <= after.on_hand.count(item)
 }

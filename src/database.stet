@@ -197,5 +197,8 @@ pub Migrations is db.Schema {
       "listing",
       "new.storefront_id = old.storefront_id or old.held = 0",
     ).ignorable(),
+
+    // An older build's orders have none.
+    db.step("add_unfillable", "alter table orders add column unfillable bigint").ignorable(),
   ]
 }

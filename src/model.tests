@@ -123,7 +123,21 @@ fn Model.step(edit self) {
   }
 
   if @rng.below(4) == 0 { @place(at, @rng.below(2), "L{@rng.below(5)}") }
+  @settle()
+}
 
+// A step's breakage is seldom enough to leave a listing holding more than there is.
+fn Model.sell_after_large_loss(edit self) {
+  (at, item) = (@rng.below(4), @rng.below(2))
+  @record(item, 30)
+  @settle()
+  @record(item, -max(@available(item) - @rng.below(5), 0))
+  @settle()
+  @sell(at, @rng.below(@listings[at].held + 1) + 1)
+  @settle()
+}
+
+fn Model.settle(edit self) {
   scene.wait_for_division()
   @divide()
   @compare()
@@ -280,6 +294,7 @@ test "offers and shortfalls are those of the plain model, whatever the settings"
     }
 
     for _ in 0..300 { model.step() }
+    for _ in 0..10 { model.sell_after_large_loss() }
     expect model.reached == Set.of(Rarity.all)
   })
 }

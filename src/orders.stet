@@ -32,17 +32,22 @@ pub fn add_routes(edit router: http.Router<Text>) {
 // `pieces` is for the whole order, and not for one unit.
 data Part is Json, Row { item_id: ItemId, pieces: Int }
 
-data Order is Json, Row {
+// `oversold` is the units that weren't held for its listing, and `unfillable` is those that the
+// available stock couldn't make. That's none if an older build recorded the order.
+data Order is Row {
   id: Id<Orders>,
   storefront_id: Int,
   reference: Text,
   listing_id: Int,
   quantity: Int,
   oversold: Int,
+  unfillable: Int?,
   status: Status,
   pieces: json.AsText<List<Part>>,
   reported_at: Moment,
 }
+
+Order is Json { writes_null = true }
 
 fn with_pieces(orders: sql.Rows<Orders>) -> sql.Rows<Order> {
   """
@@ -118,18 +123,20 @@ fn report_order(storefront: Storefront, edit tx: Tx, new: NewOrder) -> http.Resp
     "update {listings} set offered = {after.offered}, held = {after.held} where id = {new.listing_id}"
   )
 
-  id = row.required(tx.execute_one<Int>("""
-    insert into {access.all_orders(turn)} (storefront_id, reference, listing_id, quantity, oversold)
-    values (
-      {access.account_id(storefront.caller)}, {new.reference}, {new.listing_id}, {new.quantity},
-      {oversold})
-    returning id
-    """))
   parts = tx.all<UnitPart>(
     "select item_id, pieces from {access.all_parts(turn)} where listing_id = {new.listing_id}"
   )
   contents = Map.of(parts, part => (part.item_id, part.pieces))
   var stock = load_counts(edit tx, turn, contents.keys())
+  unfillable = stock.unfillable(contents, new.quantity)
+  id = row.required(tx.execute_one<Int>("""
+    insert into {access.all_orders(turn)}
+      (storefront_id, reference, listing_id, quantity, oversold, unfillable)
+    values (
+      {access.account_id(storefront.caller)}, {new.reference}, {new.listing_id}, {new.quantity},
+      {oversold}, {unfillable})
+    returning id
+    """))
   placed = stock.place(contents, new.quantity)
   save_counts(edit tx, turn, stock)
   _ = tx.insert_all(
