@@ -187,6 +187,8 @@ breaks one is rolled back, and src/database.tests sends such changes.
   pieces of its open orders. So a cancellation that frees any other pieces is refused.
 - A new order has exactly its listing's pieces, and they never change. It's closed once, and nothing
   else about it changes. Receipts and breakage are never rewritten.
+- A new order's units, less its `unfillable`, fit in the available stock. The database allows a null
+  there, since an older build may still be serving.
 - A raise is newly held, under a new revision. The pieces that listings hold of an item rise only
   within its free stock.
 - All of the offers together fit in the stock that no order needs. An offer is never above what's

@@ -200,5 +200,11 @@ pub Migrations is db.Schema {
 
     // An older build's orders have none.
     db.step("add_unfillable", "alter table orders add column unfillable bigint").ignorable(),
+    db.step("check_fillable", triggers.check_fillable).ignorable(),
+    db_rules.on_update(
+      "unfillable_never_changes",
+      "orders",
+      "new.unfillable is not distinct from old.unfillable",
+    ).ignorable(),
   ]
 }

@@ -57,6 +57,8 @@ test "an order closes once, and nothing else about it changes" {
     expect_refused("only_an_orders_status_changes", [
       "update orders set reported_at = now() where id = 1",
     ])
+    expect_refused("unfillable_never_changes", ["update orders set unfillable = 1 where id = 1"])
+    expect_refused("unfillable_never_changes", ["update orders set unfillable = null where id = 1"])
   })
 }
 
@@ -93,6 +95,34 @@ test "a new order has its listing's storefront, and exactly its pieces" {
 
     expect_refused("order_copies_its_listing", new_order(2, 1, storefront: 3))
     expect refusal(new_order(2, 1)) is none
+  })
+}
+
+// Records an order for 5 gifts, which sells out the listing.
+fn large_order(id: Int, oversold: Int, unfillable: Int) -> List<sql.Statement> {
+  [
+    """
+      insert into orders (id, storefront_id, reference, listing_id, quantity, oversold, unfillable)
+      values ({id}, 2, {id}::bigint::text, 1, 5, {oversold}, {unfillable})
+      """,
+    "insert into order_part values ({id}, 1, 10), ({id}, 2, 5)",
+    "update item set ordered = ordered + case id when 1 then 10 else 5 end where id <= 2",
+    "update listing set offered = 0, held = 0",
+  ]
+}
+
+test "a new order counts as fillable only what its scarcest item allows" {
+  with_shelf(() => {
+    rule = "fillable_units_were_available"
+    for too_few in 0..2 {
+      expect_refused(rule, large_order(8, oversold: 2, unfillable: too_few))
+    }
+
+    expect refusal(large_order(8, oversold: 2, unfillable: 2)) is none
+
+    // More boxes are ordered now than are on hand.
+    expect_refused(rule, large_order(9, oversold: 5, unfillable: 4))
+    expect refusal(large_order(9, oversold: 5, unfillable: 5)) is none
   })
 }
 

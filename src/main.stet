@@ -25,7 +25,8 @@
 // 13. Offers follow changes under any clock: package.stet's limit on Clock.now,
 //     division.watch_for_stalls, and clocks.tests.
 // 14. An order is closed only whole: orders.check_whole_order, and ordering.tests.
-// 15. An order that can't be filled says so: the claims of Counts.unfillable.
+// 15. An order that can't be filled says so: the claims of Counts.unfillable,
+//     fillable_units_were_available and unfillable_never_changes.
 
 import cores
 import keys

@@ -180,3 +180,16 @@ pub const tally_offers: Sql = """
   select refuse('offers_fit_the_stock') from item
   where tallied_offered > greatest(on_hand - ordered, 0)
   """
+
+// The units of a new order that aren't unfillable fit in what's available. The tally doesn't have
+// the order yet, since its parts are added after it.
+pub const check_fillable: Sql = """
+  create function check_fillable() returns trigger language plpgsql as $$ begin
+    perform refuse('fillable_units_were_available') from listing_part
+    where listing_id = new.listing_id and (new.quantity - new.unfillable) * pieces > (
+      select greatest(tallied_on_hand - tallied_ordered, 0) from item where id = item_id);
+    return new;
+  end $$;
+  create trigger check_fillable before insert on orders
+    for each row when (new.unfillable is not null) execute function check_fillable()
+  """
