@@ -1,6 +1,7 @@
 // Scenes about what an order's routes accept and show.
+import json
 import keys
-import server/scenarios { BodyType, Reply }
+import server/scenarios { BodyType, Reply, TestClient }
 import server/test_db
 import ./database
 import ./main
@@ -134,5 +135,45 @@ test "an oversold order may be fillable, and leave too little for one that was h
     (_, a, b) = open_singles(naver, coupang)
     expect warnings(report(naver, "N-1", a, 13)) == (3, 0) and held(b) == 10
     expect warnings(report(coupang, "C-1", b, 10)) == (0, 3)
+  })
+}
+
+// ## Filters
+
+// The references on each page of a list of orders.
+fn pages(client: TestClient, query: Str) -> List<List<Text>> {
+  var found = List<List<Text>>(), page = client.get("/orders?{query}")
+  loop {
+    found.push(
+      List.filled_by(page.int_at("items.size"), at => page.text_at("items.{at}.reference"))
+    )
+    next = json.parse(page.body).at("next").opt_text() else return found
+    page = client.get("/orders?{query}&after={next}")
+  }
+}
+
+test "a storefront's id picks the orders that it reported, even after their listing has moved" {
+  with_server(() => {
+    ((naver, coupang), soap) = (add_storefronts(), add_item("SOAP", 3))
+    a = open_listing(naver, "A", [(soap, 1)])
+    _ = report(naver, "N-1", a, 2)
+    second = report(naver, "N-2", a, 1).int_at("id")
+    expect scene.move_to(coupang, a).status() == 200
+    record_and_wait(soap, "receipts", 5)
+    _ = report(coupang, "C-1", a, 1)
+    expect close(naver.client, second, "cancel").status() == 200
+
+    (navers, coupangs) = ("storefront_id={naver.id}", "storefront_id={coupang.id}")
+    for client in [seller(), add_account("민준", "warehouse").client] {
+      expect pages(client, navers) == [["N-1", "N-2"]]
+      expect pages(client, coupangs) == [["C-1"]]
+      expect pages(client, "{navers}&status=open") == [["N-1"]]
+      expect pages(client, "{navers}&limit=1") == [["N-1"], ["N-2"]]
+      expect pages(client, "storefront_id=999") == [[]]
+      expect client.get("/orders?storefront_id=abc").status() == 400
+    }
+
+    expect pages(naver.client, coupangs) == [[]]
+    expect pages(naver.client, navers) == [["N-1", "N-2"]]
   })
 }
