@@ -177,3 +177,43 @@ test "a storefront's id picks the orders that it reported, even after their list
     expect pages(naver.client, navers) == [["N-1", "N-2"]]
   })
 }
+
+data Reported { shop: Int, reference: Text, status: Text }
+
+test "any mix of filters gives a caller just the matching orders that it may see, page by page" {
+  set_time_limit(2m)
+  with_server(() => {
+    ((naver, coupang), soap) = (add_storefronts(), add_item("SOAP", 100))
+    var reported = List<Reported>()
+    listings = [naver, coupang].map(shop => add_listing(shop, "A", [(soap, 1)]))
+    for at in 0..10 {
+      (shop, reference) = ([naver, coupang][at % 2], "R{at / 2}")
+      var order = report(shop, reference, listings[at % 2], 1)
+      if at % 3 > 0 {
+        order = close(seller(), order.int_at("id"), ["cancel", "ship"][at % 3 - 1])
+      }
+
+      reported.push(Reported { shop: shop.id, reference, status: order.text_at("status") })
+    }
+
+    navers = reported.filter(order => order.shop == naver.id)
+
+    // An empty value filters nothing.
+    for (client, visible) in [(seller(), reported), (naver.client, navers)] {
+      for shop in ["", "{naver.id}", "{coupang.id}", "1", "-1", "{Int.max_value()}"] {
+        for status in ["", "open", "canceled", "shipped"] {
+          for reference in ["", "R1"] {
+            matching = visible.filter(
+              order => (shop == "" or shop == "{order.shop}")
+                and (status == "" or status == order.status)
+                and (reference == "" or reference == order.reference)
+            )
+            query = "storefront_id={shop}&status={status}&reference={reference}&limit=2"
+            expect pages(client, query).flat_map(page => page)
+              == matching.map(order => order.reference)
+          }
+        }
+      }
+    }
+  })
+}
