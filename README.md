@@ -124,12 +124,17 @@ its own listings and orders.
 | `GET /listings`, `/listings/:id` | all | `?storefront_id=`, `?awaits_confirmation=true` |
 | `POST /listings/:id/confirmations` | storefront | `revision`, `displayed` |
 | `POST /orders` | storefront | `reference`, `listing_id`, `quantity` |
-| `GET /orders`, `/orders/:id` | all | `?status=` (`open`, `shipped` or `canceled`), `?reference=` |
+| `GET /orders`, `/orders/:id` | all | `?storefront_id=`, `?status=` (`open`, `shipped` or `canceled`), `?reference=` |
 | `POST /orders/:id/cancel` | storefront, seller | No body, or `{}` |
 | `POST /orders/:id/ship` | warehouse | No body, or `{}` |
 | `GET /bottlenecks` | seller | Shared items, with the one that limits the most listings first. A listing whose share would reach its `max_offer` in a top-up isn't limited |
 | `GET /shortfalls` | seller | Items to reorder, by id, with the pieces `needed`, `available` and `short` |
 | `GET /healthz` | no token | |
+
+Filters can be combined. A query name that isn't listed here for its route is ignored, so a misspelled
+filter filters nothing. On orders, `storefront_id` is the storefront that reported them, even if their
+listing has since moved. An id that matches nothing gets an empty list, and so does a storefront that
+asks for another's.
 
 Lists other than the bottlenecks come in pages of up to 500 (`?limit=`). Pass a page's `next` as
 `?after=`. Send an `Idempotency-Key` header with a receipt or breakage, so that a retry within a day

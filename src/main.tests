@@ -689,6 +689,10 @@ test "a storefront can't tell another's codes, titles or references" {
     _ = report(coupang, "SECRET-2", own + 1, 1)
     _ = confirm_at(coupang, own + 1, 0, 0)
     _ = close(coupang.client, 1, "cancel")
-    worlds.also_get(["/orders?reference=SECRET-2", "/listings?storefront_id={naver.id}"])
+    worlds.also_get([
+      "/orders?reference=SECRET-2",
+      "/orders?storefront_id={naver.id}",
+      "/listings?storefront_id={naver.id}",
+    ])
   })
 }

@@ -58,10 +58,15 @@ fn with_pieces(orders: sql.Rows<Orders>) -> sql.Rows<Order> {
     """
 }
 
-data Filter is http.Query { status: Status? = none, reference: Code? = none }
+data Filter is http.Query {
+  storefront_id: Int? = none,
+  status: Status? = none,
+  reference: Code? = none,
+}
 
 fn list_orders(caller: Caller, edit tx: Tx, filter: Filter, paging: Paging) -> Page<Order> {
   var rows = access.visible_orders(caller)
+  if filter.storefront_id is some(id) { rows = rows.where("storefront_id = {id}") }
   if filter.status is some(status) { rows = rows.where("status = {status}") }
   if filter.reference is some(reference) { rows = rows.where("reference = {reference}") }
   tx.page<Order>(with_pieces(rows), "id", paging.page())
