@@ -1,14 +1,11 @@
 # Notes
 
 ## Open questions
-The ticket on moving a listing left this open, so it was decided here. The owner may want it otherwise.
-
-- **Can a listing move while stock is held for it?** No. That gets a 409 `still_on_sale`, as a change
-  of contents does. The old storefront may still be selling those units, and once the listing has
-  moved it can't confirm a lower number or report a sale. So offering them on the new one would break
-  rules 1 and 2. Pause the listing, wait for the old storefront to confirm 0, and then move it. That
-  goes for one entered under the wrong storefront too, since a site may display an offer that it has
-  never confirmed.
+- **Should canceling or shipping refuse a quantity in the query string?** The ticket says that both work
+  as before with no body, and that an unlisted query name is ignored. So rule 14 is taken to be about the
+  body, and `POST /orders/1/cancel?quantity=1` cancels the whole order.
+- **Should `POST /accounts/:id/token` refuse a body too?** It's the only other write that ignores one.
+  The ticket doesn't name it, and a token can be replaced again, so it still does.
 
 ## Rules that must always hold
 1. I never newly advertise what I don't have: raised offers, broken down into their pieces, fit in
@@ -59,8 +56,10 @@ The ticket on moving a listing left this open, so it was decided here. The owner
   seller can take over its account with a new token, and confirm for it.
 - Breakage doesn't cut offers to fit beside an unconfirmed cut. If two listings hold 10 each, one is
   paused and 10 break, the other is still offered 10, and `free` shows -10 until the first confirms.
-- A bundle's contents change only while no stock is held for it. An oversold order that's reported
-  after the change is taken to be for the new contents.
+- A bundle's contents change only while no stock is held for it. Any order that's reported after the
+  change is taken to be for the new contents.
+- A listing doesn't move while stock is held for it. That goes for one entered under the wrong
+  storefront too, since a site may display an offer that it has never confirmed.
 - A moved listing keeps its `revision`, even if it moves back. An oversold order that its old
   storefront hadn't reported by the move gets a 404, so it isn't counted.
 - A move that's wrong in several ways gets `unknown_storefront` before `code_taken`, and that before
@@ -73,6 +72,10 @@ The ticket on moving a listing left this open, so it was decided here. The owner
   own reference. To reduce an order, take the smaller one's units off the display as for any sale,
   report it, and then cancel the first. The smaller one counts as a new sale, so it uses up that much
   of the listing's hold, or is marked `oversold`.
+- A body that's refused on canceling or shipping gets its 400 before any 404 or 409 about the order.
+  One of only spaces is refused too.
+- A cancellation or shipment that an older build answered, and that's retried within a day under its
+  `Idempotency-Key`, gets its first reply again, which has no `unfillable`.
 - Ordered pieces leave the shelf when the warehouse marks the order as shipped. After that it can't
   be canceled, and a return is a receipt.
 - An order for a paused listing is still recorded. One that's reported again after it's canceled

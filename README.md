@@ -61,6 +61,14 @@ What's available is on hand less ordered, and may be negative. Going on from abo
     api $ADMIN_TOKEN /shortfalls
     # {"items":[{"item_id":2,"sku":"TOWEL","name":"수건","needed":50,"available":35,"short":15}]}
 
+## Changing a listing's contents
+`PUT /listings/:id/contents` works only while no stock is held for the listing, and otherwise gets a 409
+`still_on_sale`. Orders that are already recorded keep their pieces.
+
+An order can't say which contents it was for, so it always takes the listing's present ones. If a soap
+sells out, you change its listing to two towels, and the site then reports one more sale of the soap,
+that's recorded as two towels, with no warning. So different goods are safer in a new listing.
+
 ## Moving a listing
 `PATCH /listings/:id` takes a new `code`, a new `storefront_id`, or both. A code can be corrected at
 any time. A listing moves only while no stock is held for it, since its old storefront may still be
