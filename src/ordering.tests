@@ -1,6 +1,7 @@
 // Scenes about what an order's routes accept and show.
 import json
 import keys
+import tasks
 import server/scenarios { BodyType, Reply, TestClient }
 import server/test_db
 import ./database
@@ -135,6 +136,18 @@ test "an oversold order may be fillable, and leave too little for one that was h
     (_, a, b) = open_singles(naver, coupang)
     expect warnings(report(naver, "N-1", a, 13)) == (3, 0) and held(b) == 10
     expect warnings(report(coupang, "C-1", b, 10)) == (0, 3)
+  })
+}
+
+test "orders that are reported at once don't count the same pieces as available" {
+  with_server(() => {
+    (naver, coupang) = add_storefronts()
+    (_, a, b) = open_singles(naver, coupang)
+    unfillable = tasks.map_index(6, at => {
+      report([naver, coupang][at % 2], "{at}", [a, b][at % 2], 6).int_at("unfillable")
+    })
+
+    expect unfillable.sorted() == [0, 0, 0, 4, 6, 6]
   })
 }
 

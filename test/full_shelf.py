@@ -71,13 +71,19 @@ with running() as server:
     assert all(item["free"] >= 0 for item in timed(SELLER, "GET", "/items")["items"])
     assert len(timed(token, "GET", "/listings")["items"]) == 500
     assert len(timed(token, "GET", "/orders")["items"]) == 500
+    assert len(timed(SELLER, "GET", f"/orders?storefront_id={shop}&status=shipped")["items"]) == 500
+    assert timed(SELLER, "GET", "/orders?storefront_id=999")["items"] == []
     assert timed(token, "GET", "/listings?awaits_confirmation=true")["items"] == []
     assert timed(SELLER, "GET", "/bottlenecks")["items"][0]["listings_limited"] > 1
 
     order = timed(token, "POST", "/orders", {"reference": "A", "listing_id": 1, "quantity": 1})
-    timed(SELLER, "POST", f"/orders/{order['id']}/ship")
+    assert order["unfillable"] == 0
+    timed(SELLER, "POST", f"/orders/{order['id']}/ship", {})
     order = timed(token, "POST", "/orders", {"reference": "B", "listing_id": 20000, "quantity": 100000})
-    assert order["oversold"] > 0
+    items = [server.call(SELLER, "GET", f"/items/{part['item_id']}") for part in contents]
+    fillable = min(item["on_hand"] - item["ordered"] + 100_000_000 for item in items) // 1000
+    assert order["oversold"] > 0 and order["unfillable"] == max(100000 - fillable, 0)
+    assert server.send(token, "POST", f"/orders/{order['id']}/cancel", {"note": "x" * 65_000})[0] == 400
     timed(token, "POST", f"/orders/{order['id']}/cancel")
 
     # Every offer has to be cut before this is answered.

@@ -45,7 +45,7 @@ with running(0) as first, running(1) as second:
                 quantity = rng.randint(1, min(displayed, 3))
                 new = {"reference": str(orders), "listing_id": listing["id"], "quantity": quantity}
                 order = first.call(token, "POST", "/orders", new)
-                assert order["oversold"] == 0 and second.call(token, "POST", "/orders", new) == order
+                assert order["oversold"] == order["unfillable"] == 0 and second.call(token, "POST", "/orders", new) == order
                 if rng.random() < 0.2:
                     copy().call(token, "POST", f"/orders/{order['id']}/cancel")
                     continue
