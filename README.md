@@ -8,7 +8,7 @@ what to reorder.
 ## Running it
 Postgres 14 or later has to be installed. This runs on a development database of its own, unless
 `DATABASE_URL` names one. `HOST` and `PORT` default to 127.0.0.1 and 8080, and several copies may
-share a database.
+share a database. They all go by its clock, so their own needn't be right.
 
     export ADMIN_TOKEN=$(openssl rand -hex 16)    # the seller's token
     stet build && kit/bin/with-database tmp/main
@@ -183,8 +183,8 @@ only tested that each gets one unit first, and that the rest follows recent sale
 
 **Proved,** of the functions that work out an order's pieces (src/counts.stet):
 - An order sets aside its quantity times each of its listing's pieces, and keeps that list.
-- Its `unfillable` is its quantity less the most whole units, up to that quantity, that the available
-  pieces can make. If that's 0, enough of its items are on hand for it and every other open order.
+- Its `unfillable` is exactly the units that the available pieces can't make. If that's 0, then once
+  it's placed, no more of any of its items is ordered than is on hand.
 - Canceling an open order frees exactly those pieces, whatever has been ordered since. Canceling it
   again frees nothing, and only a shipped order can't be canceled.
 - An open order ships exactly when all of its pieces are on hand. They leave the shelf once, and
@@ -220,9 +220,10 @@ sales, or displays what it confirms.
 
 **Only tested:** that shares and raises follow recent sales; the bottleneck ranking; the shortfalls;
 what a change of settings does to a top-up; what a move keeps and clears; that a division follows each
-change that needs one; that the routes accept valid requests, and reply with what was saved; loading
-and locking; who may call what; and that a storefront can't learn another's codes, titles or
-references. The tests include:
+change that needs one, whatever the clocks say; which bodies canceling and shipping accept; the
+lists' filters; that the routes accept valid requests, and reply with what was saved; loading and
+locking; who may call what; and that a storefront can't learn another's codes, titles or references.
+The tests include:
 - Generated shelves, on which the shares are compared with handing out one unit at a time, and the
   bottlenecks with the offers.
 - Random orders, receipts, confirmations, settings and moves, after which the offers, the shortfalls
