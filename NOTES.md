@@ -32,7 +32,7 @@
 - Offers follow a change within about a second, and follow aging sales within an hour. Pausing a
   listing, lowering its `max_offer` below its offer, or a loss that leaves too little for the offers,
   cuts them before the reply.
-- Every date and time is the database's. If its clock is set back, or an older build with a fast
+- Records are dated by the database's clock. If that's set back, or an older build with a fast
   clock has stalled the offers, they catch up within about two seconds, and the log says so.
 - Every listing gets one unit while stock lasts, best sellers first and then oldest first. The rest
   goes in proportion to recent units sold, plus one: each further unit goes to the listing that has

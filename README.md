@@ -8,7 +8,7 @@ what to reorder.
 ## Running it
 Postgres 14 or later has to be installed. This runs on a development database of its own, unless
 `DATABASE_URL` names one. `HOST` and `PORT` default to 127.0.0.1 and 8080, and several copies may
-share a database. They all go by its clock, so their own needn't be right.
+share a database. Offers and records go by its clock, and not by theirs.
 
     export ADMIN_TOKEN=$(openssl rand -hex 16)    # the seller's token
     stet build && kit/bin/with-database tmp/main
