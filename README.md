@@ -154,6 +154,11 @@ An order is canceled or shipped whole. On those routes any body but an empty obj
 Up to 20,000 listings can be on sale, each with up to 20 items and 1,000 pieces of each. The shelf
 holds up to a billion of an item, and an order has up to 100,000 units.
 
+On a large shelf, a run of oversold orders is much slower than a run of held ones, since each may have
+to divide the stock again before it's answered. With 20,000 listings that share a box, 1,000 orders of
+one unit took 17 to 63 seconds when they were oversold, and under 3 seconds when they were held. If
+many arrive at once, some may get a 503.
+
 ## What's proved, and what's tested
 After a change, the service divides the stock again. This *division* works out each listing's
 *share*, which is what it would be offered if no storefront had to confirm anything, and moves the

@@ -7,24 +7,24 @@
 // 1. Raises fit in the free stock: the claims of offers.revise, and raises_fit_the_free_stock.
 // 2. Stock moves only after a confirmation: the claims in offers.stet,
 //    held_until_confirmed_or_sold, held_contents_never_change and held_listing_never_moves.
-// 3. A cancellation frees its order's pieces: the claims in counts.stet, counts_match_the_records,
-//    and the rules that an order's parts are its listing's and never change.
-// 4. An order counts once: a unique key on its reference, order_closes_once, and the claims of
-//    Counts.ship.
-// 5. A loss cuts the offers at once: division.after_loss, and offers_fit_the_stock.
-// 6. Storefronts are kept apart: access.stet, and tests that try each route.
-// 7. The counts follow the records: counts_match_the_records.
-// 8. No offer is above its maximum: the claims of offers.revise and Offer.within, and
+// 3. A loss cuts the offers at once: division.after_loss, and offers_fit_the_stock.
+// 4. No offer is above its maximum: the claims of offers.revise and Offer.within, and
 //    offer_is_within_its_maximum.
-// 9. Raises wait for a top-up: the claims of offers.revise, and raised_only_in_a_top_up.
-// 10. Stock that's wanted isn't idle: the claims of offers.revise, and tests that a division
-//     follows each change.
-// 11. A move leaves orders and counts alone: only_an_orders_status_changes,
+// 5. Raises wait for a top-up: the claims of offers.revise, and raised_only_in_a_top_up.
+// 6. Stock that's wanted isn't idle: the claims of offers.revise, and tests that a division
+//    follows each change.
+// 7. Offers follow changes under any clock: package.stet's limit on Clock.now,
+//    division.watch_for_stalls, and clocks.tests.
+// 8. Storefronts are kept apart: access.stet, and tests that try each route.
+// 9. A storefront's codes differ: a unique key on the two.
+// 10. A move leaves orders and counts alone: only_an_orders_status_changes,
 //     counts_match_the_records, and tests that compare them before and after.
-// 12. A storefront's codes differ: a unique key on the two.
-// 13. Offers follow changes under any clock: package.stet's limit on Clock.now,
-//     division.watch_for_stalls, and clocks.tests.
-// 14. An order is closed only whole: orders.check_whole_order, and ordering.tests.
+// 11. The counts follow the records: counts_match_the_records.
+// 12. An order counts once: a unique key on its reference, order_closes_once, and the claims of
+//     Counts.ship.
+// 13. A cancellation frees its order's pieces: the claims in counts.stet, counts_match_the_records,
+//     and the rules that an order's parts are its listing's and never change.
+// 14. No body closes part of an order: orders.check_whole_order, and ordering.tests.
 // 15. An order that can't be filled says so: the claims of Counts.unfillable,
 //     fillable_units_were_available and unfillable_never_changes.
 
