@@ -2,21 +2,18 @@
 import keys
 import random
 import sql
-import server/db
 import server/scenarios {
   TestClient, TestHost, becomes_true, checkpoint, host, kill, main_host, start, wait,
 }
 import server/test_db
-import ./database
-import ./main
-import ./scene { add_account, add_item, open_listing, record, seller }
+import ./scene { add_account, add_item, open_listing, record, seller, with_server }
 
 with scenarios
 with keys.Keys, keys.KeyChecks = scene.test_keys()
 
 // Listing 1 is a single of item 1, of which there's none yet.
 fn with_single(steps: fn()) {
-  test_db.run(main.main, database.Migrations.steps, () => {
+  with_server(() => {
     _ = open_listing(add_account("Naver", "storefront"), "A", [(add_item("SOAP", 0), 1)])
     steps()
   })
@@ -54,9 +51,7 @@ test "offers follow a receipt under a wrong clock, and after a restart with the 
   })
 }
 
-fn change_one_row(statement: sql.Statement) {
-  with db.Pool = db.new_pool(), db.Db = test_db.of_scene() { expect db.execute(statement) == 1 }
-}
+fn change_one_row(statement: sql.Statement) { expect scene.execute([statement]) == [1] }
 
 // Earlier builds set the time of a division by their own clock.
 fn postpone_division(by: Duration) { change_one_row("update division set due_at = now() + {by}") }

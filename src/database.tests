@@ -4,7 +4,7 @@ import sql
 import server/scenarios { kill, wait }
 import server/test_db
 import ./main
-import ./scene { add_item, add_storefronts, close, open_listing, report, seller }
+import ./scene { add_item, add_storefronts, close, open_listing, report, seller, with_server }
 
 with scenarios
 with keys.Keys, keys.KeyChecks = scene.test_keys()
@@ -14,7 +14,7 @@ with keys.Keys, keys.KeyChecks = scene.test_keys()
 // - Listing 1 is storefront 2's gift, of 2 soaps and a box. It's offered 3 and holds 3.
 // - Order 1 is open, order 2 is canceled and order 3 is shipped. Each is for 2 gifts.
 fn with_shelf(steps: fn()) {
-  test_db.run(main.main, Migrations.steps, () => {
+  with_server(() => {
     (naver, _) = add_storefronts()
     (soap, box, _) = (add_item("SOAP", 30), add_item("BOX", 7), add_item("TOWEL", 0))
     gift = open_listing(naver, "GIFT", [(soap, 2), (box, 1)])
@@ -28,20 +28,13 @@ fn with_shelf(steps: fn()) {
 }
 
 // Sends the statements in one transaction, and returns why it failed.
-fn refusal(statements: [sql.Statement]) -> Text? {
-  with db.Pool = db.new_pool(), db.Db = test_db.of_scene() {
-    db.transaction(tx => {
-      for statement in statements { tx.execute(statement) }
-    }) catch e {
-      return "{e}"
-    }
-  }
-
+fn failure_of(statements: [sql.Statement]) -> Text? {
+  _ = scene.execute(statements) catch e { return "{e}" }
   none
 }
 
 fn expect_refused(rule: Str, statements: [sql.Statement]) {
-  expect refusal(statements) == "it broke the rule {rule}"
+  expect failure_of(statements) == "it broke the rule {rule}"
 }
 
 // What a check constraint says, which doesn't give its name.
@@ -94,7 +87,7 @@ test "a new order has its listing's storefront, and exactly its pieces" {
     }
 
     expect_refused("order_copies_its_listing", new_order(2, 1, storefront: 3))
-    expect refusal(new_order(2, 1)) is none
+    expect failure_of(new_order(2, 1)) is none
   })
 }
 
@@ -118,11 +111,11 @@ test "a new order counts as fillable only what its scarcest item allows" {
       expect_refused(rule, large_order(8, oversold: 2, unfillable: too_few))
     }
 
-    expect refusal(large_order(8, oversold: 2, unfillable: 2)) is none
+    expect failure_of(large_order(8, oversold: 2, unfillable: 2)) is none
 
     // More boxes are ordered now than are on hand.
     expect_refused(rule, large_order(9, oversold: 5, unfillable: 4))
-    expect refusal(large_order(9, oversold: 5, unfillable: 5)) is none
+    expect failure_of(large_order(9, oversold: 5, unfillable: 5)) is none
   })
 }
 
@@ -148,7 +141,7 @@ test "a cancellation frees no more and no less than its order's pieces" {
       "update orders set status = 'canceled' where id = 1",
     ])
     expect_refused("counts_match_the_records", ["update item set ordered = 0"])
-    expect refusal(cancellation(4, 2, 0)) is none
+    expect failure_of(cancellation(4, 2, 0)) is none
   })
 }
 
@@ -173,17 +166,17 @@ test "what's on hand is what was received, less what was broken or shipped" {
 
 test "an offer is never above what's held, and a paused listing has none" {
   with_shelf(() => {
-    expect refusal(["update listing set offered = held + 1"]) == invalid
-    expect refusal(["update listing set is_paused = true"]) == invalid
-    expect refusal(["update listing set is_paused = true, offered = 0"]) is none
+    expect failure_of(["update listing set offered = held + 1"]) == invalid
+    expect failure_of(["update listing set is_paused = true"]) == invalid
+    expect failure_of(["update listing set is_paused = true, offered = 0"]) is none
   })
 }
 
 test "an offer is never above its maximum" {
   with_shelf(() => {
-    expect refusal(["update listing set max_offer = 2"]) == invalid
-    expect refusal(["update listing set max_offer = 0, offered = 0"]) == invalid
-    expect refusal(["update listing set max_offer = 2, offered = 2"]) is none
+    expect failure_of(["update listing set max_offer = 2"]) == invalid
+    expect failure_of(["update listing set max_offer = 0, offered = 0"]) == invalid
+    expect failure_of(["update listing set max_offer = 2, offered = 2"]) is none
   })
 }
 
@@ -199,8 +192,8 @@ test "a listing with a top_up_at is raised only in a top-up, which begins only w
     expect_refused(rule, [raise])
     expect_refused(rule, ["update listing set is_mid_top_up = true"])
     expect_refused(rule, ["update listing set top_up_at = 3", raise, raise])
-    expect refusal(["update listing set top_up_at = 3, max_offer = 3"]) == invalid
-    expect refusal([
+    expect failure_of(["update listing set top_up_at = 3, max_offer = 3"]) == invalid
+    expect failure_of([
       "update listing set top_up_at = 3",
       "update listing set is_mid_top_up = true",
       raise,
@@ -218,12 +211,12 @@ test "held stock is let go only for a confirmation or an order, and only as far 
     expect_refused(rule, ["update listing set held = 1"])  // An earlier order was for 2.
     expect_refused(rule, ["update listing set held = 0, confirmed_at = now()"])
     expect_refused(rule, ["update listing set held = 1, last_displayed = 2, confirmed_at = now()"])
-    expect refusal(["update listing set last_displayed = 2, confirmed_at = now()"]) is none
+    expect failure_of(["update listing set last_displayed = 2, confirmed_at = now()"]) is none
 
     // That confirmation is in the past now.
     wait(1s)
     expect_refused(rule, ["update listing set held = 2"])
-    expect refusal(["update listing set held = 2, last_displayed = 2, confirmed_at = now()"])
+    expect failure_of(["update listing set held = 2, last_displayed = 2, confirmed_at = now()"])
       is none
   })
 }
@@ -252,7 +245,7 @@ test "a raise is newly held under a new revision, and nothing else is" {
     expect_refused("listing_begins_with_nothing", [
       "insert into listing (storefront_id, code, title, held) values (2, 'NEW', 'NEW', 1)",
     ])
-    expect refusal(["update listing set offered = 4, held = 4, revision = revision + 1"]) is none
+    expect failure_of(["update listing set offered = 4, held = 4, revision = revision + 1"]) is none
   })
 }
 
@@ -281,7 +274,7 @@ test "a loss can't be saved without cutting the offers to what's left" {
 
     // This order leaves the listing's offer alone.
     expect_refused("offers_fit_the_stock", new_order(2, 1)[..4])
-    expect refusal(breakage + ["update listing set offered = 2"]) is none
+    expect failure_of(breakage + ["update listing set offered = 2"]) is none
   })
 }
 
@@ -300,12 +293,14 @@ test "a listing's contents don't change while it holds stock" {
 
 test "a storefront can't have two listings with one code" {
   with_shelf(() => {
-    expect refusal(["insert into listing (storefront_id, code, title) values (2, 'NEW', 'NEW')"])
+    expect failure_of(["insert into listing (storefront_id, code, title) values (2, 'NEW', 'NEW')"])
       is none
-    expect refusal(["update listing set code = 'GIFT' where code = 'NEW'"]) == "it already exists"
-    expect refusal(["insert into listing (storefront_id, code, title) values (3, 'GIFT', 'GIFT')"])
-      is none
-    expect refusal(["update listing set storefront_id = 2"]) == "it already exists"
+    expect failure_of(["update listing set code = 'GIFT' where code = 'NEW'"])
+      == "it already exists"
+    expect failure_of([
+      "insert into listing (storefront_id, code, title) values (3, 'GIFT', 'GIFT')",
+    ]) is none
+    expect failure_of(["update listing set storefront_id = 2"]) == "it already exists"
   })
 }
 
@@ -318,8 +313,10 @@ test "a listing doesn't move while it holds stock, and its orders never do" {
     expect_refused("only_an_orders_status_changes", [
       "update orders set storefront_id = 3 where id = 1",
     ])
-    expect refusal(["update listing set held = 0, last_displayed = 0, confirmed_at = now()", move])
-      is none
+    expect failure_of([
+      "update listing set held = 0, last_displayed = 0, confirmed_at = now()",
+      move,
+    ]) is none
   })
 }
 
@@ -343,8 +340,14 @@ const old_rows: Sql = """
   insert into order_part values (1, 1, 2), (2, 1, 4), (3, 1, 8)
   """
 
+// The database has `old_rows`, and then those `changes`. The server upgrades it as it starts.
+fn with_old_database(changes: [Sql] = [], autostart: Bool = true, steps: fn()) {
+  migrations = Migrations.steps[..first_release]
+  test_db.run(main.main, migrations, autostart, inserts: [old_rows] + changes, steps)
+}
+
 test "the tally starts from the rows that the first release left" {
-  test_db.run(main.main, Migrations.steps[..first_release], inserts: [old_rows], () => {
+  with_old_database(() => {
     tallies = test_db.rows("""
       select concat_ws(' ', tallied_on_hand, tallied_ordered, tallied_offered, tallied_held)
       from item order by id
@@ -356,30 +359,30 @@ test "the tally starts from the rows that the first release left" {
 }
 
 test "an older listing has no max_offer or top_up_at, and is raised as it was" {
-  test_db.run(main.main, Migrations.steps[..first_release], inserts: [old_rows], () => {
+  with_old_database(() => {
     expect scene.change(1, `"title":"비누"`).contains(`"max_offer":null,"top_up_at":null`)
     _ = scene.record(1, "receipts", 3)
-    client = scene.with_token("Naver", seller().post("/accounts/2/token", "").text_at("token"))
-    _ = scene.confirm(scene.Account { id: 2, client }, 1, 5)
+    naver = scene.sign_in("Naver", 2)
+    _ = scene.confirm(naver, 1, 5)
     scene.wait_for_division()
     expect scene.offered([1]) == [10]
   })
 }
 
 test "an older listing moves once it's confirmed at 0, and leaves its orders behind" {
-  test_db.run(main.main, Migrations.steps[..first_release], inserts: [old_rows], () => {
-    client = scene.with_token("Naver", seller().post("/accounts/2/token", "").text_at("token"))
+  with_old_database(() => {
+    naver = scene.sign_in("Naver", 2)
     coupang = scene.add_account("Coupang", "storefront")
     _ = scene.set_paused(1, true)
-    _ = scene.confirm(scene.Account { id: 2, client }, 1, 0)
+    _ = scene.confirm(naver, 1, 0)
     expect scene.move_to(coupang, 1).int_at("storefront_id") == coupang.id
-    expect close(client, 1, "cancel").status() == 200
+    expect close(naver.client, 1, "cancel").status() == 200
   })
 }
 
 test "an older order shows no unfillable, and can still be canceled or shipped" {
   how = each("cancel", "ship")
-  test_db.run(main.main, Migrations.steps[..first_release], inserts: [old_rows], () => {
+  with_old_database(() => {
     expect seller().get("/orders/1").contains(`"unfillable":null`)
     closed = close(seller(), 1, how)
     expect closed.status() == 200 and closed.contains(`"unfillable":null`)
@@ -388,30 +391,24 @@ test "an older order shows no unfillable, and can still be canceled or shipped" 
 
 test "an upgrade ends the first account's stored token, and no other" {
   tokens: Sql = "update account set token_hash = sha256(name::bytea)"
-  test_db.run(main.main, Migrations.steps[..first_release], inserts: [old_rows, tokens], () => {
+  with_old_database(changes: [tokens], () => {
     expect scene.with_token("thief", "admin").get("/listings").status() == 401
     expect scene.with_token("Naver", "Naver").get("/listings").status() == 200
-    expect refusal(["update account set token_hash = sha256('new') where id = 1"]) == invalid
+    expect failure_of(["update account set token_hash = sha256('new') where id = 1"]) == invalid
   })
 }
 
 test "an upgrade stops if the counts don't match the records" {
   wrong: Sql = "update item set ordered = 3 where id = 1"
-  test_db.run(
-    main.main,
-    Migrations.steps[..first_release],
-    autostart: false,
-    inserts: [old_rows, wrong],
-    () => {
-      with db.Pool = db.new_pool() {
-        var opened = test_db.of_scene()
-        opened.migrate<Migrations>() catch e {
-          expect "{e}".contains("counts_match_the_records")
-          return
-        }
+  with_old_database(changes: [wrong], autostart: false, () => {
+    with db.Pool = db.new_pool() {
+      var opened = test_db.of_scene()
+      opened.migrate<Migrations>() catch e {
+        expect "{e}".contains("counts_match_the_records")
+        return
       }
+    }
 
-      panic("the migrations ran")
-    },
-  )
+    panic("the migrations ran")
+  })
 }

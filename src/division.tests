@@ -1,13 +1,11 @@
 import keys
 import server/scenarios { kill }
 import server/test_db
-import ./database
-import ./main
 import ./scene
 
 test "each offer is saved to its own listing, whatever their order"
     with scenarios, keys.Keys, keys.KeyChecks = scene.test_keys() {
-  test_db.run(main.main, database.Migrations.steps, () => {
+  scene.with_server(() => {
     (naver, soap) = (scene.add_account("Naver", "storefront"), scene.add_item("SOAP", 0))
     for code in ["A", "B", "C", "D"] { _ = scene.add_listing(naver, code, [(soap, 1)]) }
     _ = scene.record(soap, "receipts", 100)
@@ -21,6 +19,7 @@ test "each offer is saved to its own listing, whatever their order"
       offer: Offer { offered: id * 10, held: id * 10, revision: 1 },
     })
 
+    // This calls the server's own code, and a `with` in a helper wouldn't apply to that.
     with db.Pool = db.new_pool(), db.Db = test_db.of_scene() {
       db.transaction(tx => {
         turn = access.take_turn(edit tx)

@@ -3,17 +3,13 @@ import keys
 import sim { FaultKind }
 import tasks
 import server/scenarios { becomes_true }
-import server/test_db
-import ./database
-import ./main
 import ./scene {
   add_account, add_item, close, item_count, offered, open_listing, report, wait_for_division,
+  with_server,
 }
 
 with scenarios
 with keys.Keys, keys.KeyChecks = scene.test_keys()
-
-fn with_server(steps: fn()) { test_db.run(main.main, database.Migrations.steps, steps) }
 
 const fault_groups: List<List<FaultKind>> = [
   [:lost_request, :late_request],

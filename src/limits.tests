@@ -1,23 +1,14 @@
 // Scenes about a listing's max_offer and top_up_at.
 import keys
 import tasks
-import server/scenarios { Reply, kill, start }
-import server/test_db
-import ./database
-import ./main
+import server/scenarios { kill, start }
 import ./scene {
-  add_account, add_item, add_listing, change, confirm, item_count, offered, open_listing,
-  post_listing, record, report, seller, wait_for_division,
+  add_account, add_item, add_listing, change, confirm, item_count, offered, offered_and_held,
+  open_listing, post_listing, record, report, revisions, seller, wait_for_division, with_server,
 }
 
 with scenarios
 with keys.Keys, keys.KeyChecks = scene.test_keys()
-
-fn with_server(steps: fn()) { test_db.run(main.main, database.Migrations.steps, steps) }
-
-fn offered_and_held(listing: Reply) -> (Int, Int) {
-  (listing.int_at("offer.offered"), listing.int_at("offer.held"))
-}
 
 // ## The maximum
 
@@ -75,10 +66,6 @@ test "a lower maximum cuts the offer at once, and frees stock as the storefront 
 }
 
 // ## Topping up
-
-fn revisions(listings: [Int]) -> List<Int> {
-  listings.map(id => seller().get("/listings/{id}").int_at("offer.revision"))
-}
 
 test "top_up_at is in range and below the maximum, however the two come to be set" {
   with_server(() => {

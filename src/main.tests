@@ -2,22 +2,19 @@
 import json
 import tasks
 import server/access_test { Customer }
-import server/db { Schema }
 import server/request_search
 import server/scenarios { TestClient, anonymous, becomes_true, day, kill, start, wait }
 import server/test_db
 import server/two_worlds
 import ./market
 import ./scene {
-  add_account, add_item, add_listing, add_storefronts, confirm, confirm_at, close, contents_json,
-  report, put_contents, set_paused, open_listing, item_count, offered, wait_for_division,
-  post_listing, record, seller,
+  add_account, add_item, add_listing, add_storefronts, close, confirm, confirm_at, contents_json,
+  item_count, offered, open_listing, post_listing, put_contents, record, report, seller, set_paused,
+  wait_for_division, with_server,
 }
 
 with scenarios
 with Keys, KeyChecks = scene.test_keys()
-
-fn with_server(steps: fn()) { test_db.run(main, database.Migrations.steps, steps) }
 
 // ## Accounts and items
 

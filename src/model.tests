@@ -4,9 +4,6 @@ import json
 import keys
 import random
 import server/scenarios
-import server/test_db
-import ./database
-import ./main
 import ./scene { Account }
 
 with scenarios
@@ -276,7 +273,7 @@ fn Model.compare(edit self) {
 test "offers and shortfalls are those of the plain model, whatever the settings" {
   set_time_limit(5m)
   seed = u64(each(1, 2, 3))
-  test_db.run(main.main, database.Migrations.steps, () => {
+  scene.with_server(() => {
     (naver, coupang) = scene.add_storefronts()
     for sku in ["SOAP", "BOX"] { _ = scene.add_item(sku, 0) }
     for at, recipe in recipes {

@@ -1,22 +1,15 @@
 // Scenes about changing a listing's code, and moving it to another storefront.
 import keys
 import tasks
-import server/scenarios { Reply }
-import server/test_db
-import ./database
-import ./main
+import server/scenarios
 import ./scene {
   add_account, add_item, add_listing, add_storefronts, change, close, confirm, confirm_at,
-  item_count, move_to, offered, open_listing, post_listing, record, report, seller, set_paused,
-  wait_for_division,
+  item_count, move_to, offered, open_listing, post_listing, record, refusal, report, seller,
+  set_paused, wait_for_division, with_server,
 }
 
 with scenarios
 with keys.Keys, keys.KeyChecks = scene.test_keys()
-
-fn with_server(steps: fn()) { test_db.run(main.main, database.Migrations.steps, steps) }
-
-fn refusal(reply: Reply) -> Text { "{reply.status()} {reply.text_at("code")}" }
 
 // ## A new code
 

@@ -3,18 +3,13 @@ import json
 import keys
 import tasks
 import server/scenarios { BodyType, Reply, TestClient }
-import server/test_db
-import ./database
-import ./main
 import ./scene {
-  add_account, add_item, add_listing, add_storefronts, close, item_count, offered, open_listing,
-  record, report, seller, wait_for_division,
+  add_account, add_item, add_listing, add_storefronts, close, held, item_count, offered,
+  open_listing, record, report, seller, wait_for_division, with_server,
 }
 
 with scenarios
 with keys.Keys, keys.KeyChecks = scene.test_keys()
-
-fn with_server(steps: fn()) { test_db.run(main.main, database.Migrations.steps, steps) }
 
 // ## Closing an order whole
 
@@ -85,8 +80,6 @@ fn record_and_wait(item: Int, kind: Str, pieces: Int) {
   wait_for_division()
 }
 
-fn held(listing: Int) -> Int { seller().get("/listings/{listing}").int_at("offer.held") }
-
 // A new order's `oversold` and `unfillable`.
 fn warnings(order: Reply) -> (Int, Int) {
   expect order.status() == 201
@@ -100,10 +93,10 @@ test "an order within its hold shows what the shelf couldn't fill, and always wi
     (soap, a, b) = open_singles(naver, coupang)
     record_and_wait(soap, "receipts", 1_000)
     record_and_wait(soap, "breakage", 900)
-    expect offered([a, b]) == [60, 60] and [held(a), held(b)] == [510, 510]
+    expect offered([a, b]) == [60, 60] and held([a, b]) == [510, 510]
 
     order = report(naver, "N-1", a, 300)
-    expect warnings(order) == (0, 180) and held(a) == 210
+    expect warnings(order) == (0, 180) and held([a]) == [210]
     other = report(coupang, "C-1", b, 5)
     expect warnings(other) == (0, 5)
 
@@ -123,7 +116,7 @@ test "a bundle is filled in whole units, as far as its scarcest item goes" {
     (soap, towel) = (add_item("SOAP", 10), add_item("TOWEL", 10))
     gift = open_listing(naver, "GIFT", [(soap, 2), (towel, 1)])
     record_and_wait(soap, "breakage", 3)
-    expect offered([gift]) == [3] and held(gift) == 5
+    expect offered([gift]) == [3] and held([gift]) == [5]
 
     expect warnings(report(naver, "N-1", gift, 2)) == (0, 0)
     expect warnings(report(naver, "N-2", gift, 4)) == (1, 3)
@@ -134,7 +127,7 @@ test "an oversold order may be fillable, and leave too little for one that was h
   with_server(() => {
     (naver, coupang) = add_storefronts()
     (_, a, b) = open_singles(naver, coupang)
-    expect warnings(report(naver, "N-1", a, 13)) == (3, 0) and held(b) == 10
+    expect warnings(report(naver, "N-1", a, 13)) == (3, 0) and held([b]) == [10]
     expect warnings(report(coupang, "C-1", b, 10)) == (0, 3)
   })
 }

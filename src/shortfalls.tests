@@ -1,17 +1,12 @@
 import keys
 import server/scenarios { anonymous }
-import server/test_db
-import ./database
-import ./main
 import ./scene {
-  add_account, add_item, add_listing, offered, open_listing, record, report, seller, set_paused,
-  shortfalls, wait_for_division,
+  add_account, add_item, add_listing, held, offered, open_listing, record, report, seller,
+  set_paused, shortfalls, wait_for_division, with_server,
 }
 
 with scenarios
 with keys.Keys, keys.KeyChecks = scene.test_keys()
-
-fn with_server(steps: fn()) { test_db.run(main.main, database.Migrations.steps, steps) }
 
 // Each bottleneck's SKU, and the listings that it limits.
 fn bottlenecks() -> List<Text> {
@@ -42,7 +37,7 @@ test "gifts that are between top-ups still show that their box is short" {
 
     _ = record(box, "breakage", 10)
     expect offered(gifts) == [11, 5]
-    expect seller().get("/listings/{gifts[1]}").int_at("offer.held") == 15
+    expect held([gifts[1]]) == [15]
     expect bottlenecks() == ["BOX [1,2]"]
     expect shortfalls() == [[box, 40, 16, 24]]
   })
