@@ -4,7 +4,9 @@ import sql
 import server/scenarios { kill, wait }
 import server/test_db
 import ./main
-import ./scene { add_item, add_storefronts, close, open_listing, report, seller, with_server }
+import ./scenes/scene {
+  add_item, add_storefronts, close, open_listing, report, seller, with_server,
+}
 
 with scenarios
 with keys.Keys, keys.KeyChecks = scene.test_keys()

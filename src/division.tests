@@ -1,7 +1,7 @@
 import keys
 import server/scenarios { kill }
 import server/test_db
-import ./scene
+import ./scenes/scene
 
 test "each offer is saved to its own listing, whatever their order"
     with scenarios, keys.Keys, keys.KeyChecks = scene.test_keys() {

@@ -14,7 +14,7 @@
 // 6. Stock that's wanted isn't idle: the claims of offers.revise, and tests that a division
 //    follows each change.
 // 7. Offers follow changes under any clock: package.stet's limit on Clock.now,
-//    division.watch_for_stalls, and clocks.tests.
+//    division.watch_for_stalls, and scenes/clocks.tests.
 // 8. Storefronts are kept apart: access.stet, and tests that try each route.
 // 9. A storefront's codes differ: a unique key on the two.
 // 10. A move leaves orders and counts alone: only_an_orders_status_changes,
@@ -24,7 +24,7 @@
 //     Counts.ship.
 // 13. A cancellation frees its order's pieces: the claims in counts.stet, counts_match_the_records,
 //     and the rules that an order's parts are its listing's and never change.
-// 14. No body closes part of an order: orders.check_whole_order, and ordering.tests.
+// 14. No body closes part of an order: orders.check_whole_order, and scenes/orders.tests.
 // 15. An order that can't be filled says so: the claims of Counts.unfillable,
 //     fillable_units_were_available and unfillable_never_changes.
 

@@ -6,8 +6,8 @@ import server/request_search
 import server/scenarios { TestClient, anonymous, becomes_true, day, kill, start, wait }
 import server/test_db
 import server/two_worlds
-import ./market
-import ./scene {
+import ./scenes/market
+import ./scenes/scene {
   add_account, add_item, add_listing, add_storefronts, close, confirm, confirm_at, contents_json,
   item_count, offered, open_listing, post_listing, put_contents, record, report, seller, set_paused,
   wait_for_division, with_server,

@@ -1,3 +1,4 @@
+// Scenes about what the seller is told to reorder.
 import keys
 import server/scenarios { anonymous }
 import ./scene {

@@ -6,8 +6,8 @@ import sql
 import server/db
 import server/scenarios { Reply, TestClient, as_user, wait }
 import server/test_db
-import ./database
-import ./main
+import /src/database
+import /src/main
 
 // ## The server and its database
 
