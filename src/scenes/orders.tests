@@ -1,15 +1,142 @@
-// Scenes about what an order's routes accept and show.
+// Scenes about reporting, canceling, shipping and listing orders.
 import json
 import keys
 import tasks
 import server/scenarios { BodyType, Reply, TestClient }
 import ./scene {
-  add_account, add_item, add_listing, add_storefronts, close, held, item_count, offered,
-  open_listing, record, report, seller, wait_for_division, with_server,
+  add_account, add_item, add_listing, add_storefronts, close, confirm, contents_json, held,
+  item_count, offered, open_listing, put_contents, record, report, seller, set_paused,
+  wait_for_division, with_server,
 }
 
 with scenarios
 with keys.Keys, keys.KeyChecks = scene.test_keys()
+
+// ## Reporting
+
+test "an order takes its pieces from its listing's hold, and counts once" {
+  with_server(() => {
+    (naver, coupang) = add_storefronts()
+    (soap, box) = (add_item("SOAP", 30), add_item("BOX", 5))
+    gift = open_listing(naver, "GIFT", [(soap, 3), (box, 1)])
+
+    order = report(naver, "N-1", gift, 2)
+    expect order.status() == 201 and order.int_at("oversold") == 0
+    expect order.json_at("pieces") == contents_json([(soap, 6), (box, 2)])
+
+    repeat = report(naver, "N-1", gift, 2)
+    expect repeat.status() == 200 and repeat.body == order.body
+    expect report(naver, "N-1", gift, 1).status() == 409
+    expect report(naver, "N-2", gift, 0).status() == 400
+    expect report(coupang, "C-1", gift, 1).status() == 404
+
+    expect offered([gift]) == [3]
+    expect ["on_hand", "ordered", "held", "free"].map(name => item_count(soap, name))
+      == [30, 6, 9, 15]
+    expect naver.client.get("/orders?reference=N-1").int_at("items.size") == 1
+    expect coupang.client.get("/orders?reference=N-1").int_at("items.size") == 0
+    expect coupang.client.get("/orders/{order.int_at("id")}").status() == 404
+  })
+}
+
+test "two storefronts may use the same reference" {
+  with_server(() => {
+    (naver, coupang) = add_storefronts()
+    soap = add_item("SOAP", 30)
+    for shop in [naver, coupang] {
+      expect report(shop, "1", add_listing(shop, "SINGLE", [(soap, 1)]), 1).status() == 201
+    }
+  })
+}
+
+test "an oversold order is recorded, and cuts the other offers at once" {
+  with_server(() => {
+    (naver, coupang) = add_storefronts()
+    soap = add_item("SOAP", 0)
+    listings = [naver, coupang].map(shop => add_listing(shop, "SINGLE", [(soap, 1)]))
+    _ = record(soap, "receipts", 20)
+    wait_for_division()
+
+    expect report(naver, "N-1", listings[0], 19).int_at("oversold") == 9
+    expect offered(listings).sum() <= 1
+    expect report(naver, "N-2", listings[0], 5).int_at("oversold") == 5
+    expect offered(listings) == [0, 0]
+  })
+}
+
+// ## Canceling and shipping
+
+test "a canceled bundle frees the pieces that it was ordered with, once" {
+  with_server(() => {
+    (naver, coupang) = add_storefronts()
+    items = [add_item("SOAP", 30), add_item("BOX", 5), add_item("TOWEL", 9)]
+    [soap, box, towel] = items
+    gift = open_listing(naver, "GIFT", [(soap, 3), (box, 1)])
+    old_order = report(naver, "N-1", gift, 2).int_at("id")
+
+    _ = set_paused(gift, true)
+    _ = confirm(naver, gift, 0)
+    expect put_contents(gift, [(soap, 1), (towel, 2)]).status() == 200
+    _ = report(naver, "N-2", gift, 1)
+    expect items.map(item => item_count(item, "free")) == [23, 3, 7]
+
+    expect close(coupang.client, old_order, "cancel").status() == 404
+    expect close(add_account("민준", "warehouse").client, old_order, "cancel").status() == 403
+    for client in [naver.client, seller()] {
+      expect close(client, old_order, "cancel").text_at("status") == "canceled"
+      expect items.map(item => item_count(item, "free")) == [29, 5, 7]
+    }
+
+    expect report(naver, "N-1", gift, 2).text_at("status") == "canceled"
+    expect close(seller(), old_order, "ship").contains("already_canceled")
+  })
+}
+
+test "a canceled order's pieces are offered again" {
+  with_server(() => {
+    (naver, soap) = (add_account("Naver", "storefront"), add_item("SOAP", 10))
+    pair = open_listing(naver, "1+1", [(soap, 2)])
+    order = report(naver, "N-1", pair, 2).int_at("id")
+    wait_for_division()
+    _ = close(naver.client, order, "cancel")
+    wait_for_division()
+    expect offered([pair]) == [5]
+  })
+}
+
+test "an order ships whole or not at all, and once" {
+  with_server(() => {
+    (naver, staff) = (add_account("Naver", "storefront"), add_account("민준", "warehouse").client)
+    (soap, box) = (add_item("SOAP", 30), add_item("BOX", 2))
+    order = report(naver, "N-1", open_listing(naver, "GIFT", [(soap, 3), (box, 1)]), 2).int_at("id")
+    expect close(naver.client, order, "ship").status() == 403
+
+    _ = record(box, "breakage", 1)
+    expect close(staff, order, "ship").contains("not_on_hand")
+    expect item_count(soap, "on_hand") == 30
+    expect staff.get("/orders?status=open").int_at("items.size") == 1
+
+    _ = record(box, "receipts", 1)
+    for _ in 0..2 {
+      expect close(staff, order, "ship").text_at("status") == "shipped"
+      expect item_count(soap, "on_hand") == 24 and item_count(soap, "ordered") == 0
+    }
+
+    expect close(naver.client, order, "cancel").contains("already_shipped")
+    expect staff.get("/orders?status=open").int_at("items.size") == 0
+  })
+}
+
+test "when an order is canceled and shipped at once, only one happens" {
+  with_server(() => {
+    (naver, soap) = (add_account("Naver", "storefront"), add_item("SOAP", 10))
+    order = report(naver, "N-1", open_listing(naver, "1+1", [(soap, 2)]), 2).int_at("id")
+    statuses = tasks.map_index(2, at => close(seller(), order, ["cancel", "ship"][at]).status())
+    expect statuses.sorted() == [200, 409]
+    expect item_count(soap, "on_hand") == if statuses[0] == 200 { 10 } else { 6 }
+    expect item_count(soap, "ordered") == 0
+  })
+}
 
 // ## Closing an order whole
 
