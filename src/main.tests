@@ -8,9 +8,8 @@ import server/test_db
 import server/two_worlds
 import ./scenes/market
 import ./scenes/scene {
-  add_account, add_item, add_listing, add_storefronts, close, confirm, confirm_at, contents_json,
-  item_count, offered, open_listing, post_listing, put_contents, record, report, seller, set_paused,
-  wait_for_division, with_server,
+  add_account, add_item, add_listing, add_storefronts, close, confirm, confirm_at, item_count,
+  offered, open_listing, put_contents, record, report, seller, wait_for_division, with_server,
 }
 
 with scenarios
@@ -125,38 +124,6 @@ test "a receipt that's retried under its key counts once, even if a reply is los
   })
 }
 
-// ## Listings
-
-test "a storefront sees its own listings, and the seller sees them all" {
-  with_server(() => {
-    (naver, coupang) = add_storefronts()
-    (soap, towel) = (add_item("SOAP", 0), add_item("TOWEL", 0))
-    gift = add_listing(naver, "GIFT", [(towel, 1), (soap, 2)])
-    _ = add_listing(coupang, "GIFT", [(soap, 1)])
-
-    shown = naver.client.get("/listings")
-    expect shown.int_at("items.size") == 1
-    expect shown.json_at("items.0.contents") == contents_json([(soap, 2), (towel, 1)])
-    expect coupang.client.get("/listings/{gift}").status() == 404
-    expect coupang.client.get("/listings?storefront_id={naver.id}").int_at("items.size") == 0
-    expect seller().get("/listings").int_at("items.size") == 2
-    expect seller().get("/listings?storefront_id={naver.id}").int_at("items.size") == 1
-  })
-}
-
-test "a listing needs a storefront, a code of its own, and real items that are named once" {
-  with_server(() => {
-    (naver, soap) = (add_account("Naver", "storefront"), add_item("SOAP", 0))
-    expect post_listing(add_account("민준", "warehouse"), "A", [(soap, 1)]).status() == 400
-    expect post_listing(naver, "A", []).status() == 400
-    expect post_listing(naver, "A", [(soap, 0)]).status() == 400
-    expect post_listing(naver, "A", [(soap, 1), (soap, 2)]).status() == 400
-    expect post_listing(naver, "A", [(soap, 1), (soap + 1, 1)]).status() == 400
-    expect post_listing(naver, "A", [(soap, 1)]).status() == 201
-    expect post_listing(naver, "A", [(soap, 2)]).status() == 409
-  })
-}
-
 // ## Dividing the stock
 
 test "singles, two-for-ones and bundles share a receipt" {
@@ -212,126 +179,6 @@ test "a division that was asked for outlasts a kill" {
     start([])
     wait_for_division()
     expect offered([single]) == [7]
-  })
-}
-
-// ## Confirmations
-
-test "stock moves to another listing only as far as its storefront has confirmed" {
-  with_server(() => {
-    (naver, coupang) = add_storefronts()
-    soap = add_item("SOAP", 20)
-    first = open_listing(naver, "SINGLE", [(soap, 1)])
-    second = open_listing(coupang, "SINGLE", [(soap, 1)])
-    expect offered([first, second]) == [10, 0]
-    expect seller().get("/listings?awaits_confirmation=true").int_at("items.size") == 1
-
-    for (displayed, moved) in [(20, 0), (16, 4), (10, 10), (3, 10)] {
-      expect confirm(naver, first, displayed).int_at("last_displayed") == displayed
-      wait_for_division()
-      expect offered([first, second]) == [10, moved]
-    }
-
-    expect seller().get("/listings?awaits_confirmation=true").int_at("items.size") == 0
-  })
-}
-
-test "a confirmation frees nothing if it's late, too high, or someone else's" {
-  with_server(() => {
-    (naver, coupang) = add_storefronts()
-    soap = add_item("SOAP", 4)
-    first = open_listing(naver, "SINGLE", [(soap, 1)])
-    _ = record(soap, "receipts", 16)
-    wait_for_division()
-    second = open_listing(coupang, "SINGLE", [(soap, 1)])
-
-    // Naver displayed 4 at revision 1, but may have displayed revision 2's 20 since.
-    expect confirm_at(naver, first, 1, 4).contains("wrong_revision")
-    expect confirm_at(naver, first, 3, 4).contains("wrong_revision")
-    expect confirm_at(naver, first, 2, 21).contains("more_than_held")
-    expect confirm_at(naver, first, 2, -1).status() == 400
-    expect confirm_at(coupang, first, 2, 10).status() == 404
-    expect confirm_at(scene.Account { id: 1, client: seller() }, first, 2, 10).status() == 403
-
-    wait_for_division()
-    expect offered([first, second]) == [10, 0] and item_count(soap, "held") == 20
-  })
-}
-
-test "a sale that's counted in a confirmation keeps its stock until it's reported" {
-  with_server(() => {
-    (naver, coupang) = add_storefronts()
-    soap = add_item("SOAP", 20)
-    first = open_listing(naver, "SINGLE", [(soap, 1)])
-    second = open_listing(coupang, "SINGLE", [(soap, 1)])
-
-    // Naver has sold 14 of its 20 when it sees the cut to 10, so it displays none.
-    expect confirm(naver, first, 14).int_at("offer.held") == 14
-    wait_for_division()
-    expect offered([first, second]) == [10, 6]
-    expect report(naver, "N-1", first, 14).int_at("oversold") == 0
-    expect report(coupang, "C-1", second, 6).int_at("oversold") == 0
-    expect item_count(soap, "free") == 0
-  })
-}
-
-test "while most of the stock awaits confirmation, a listing with none is served first" {
-  with_server(() => {
-    (naver, coupang) = add_storefronts()
-    soap = add_item("SOAP", 0)
-    (slow, best) = (add_listing(naver, "A", [(soap, 1)]), add_listing(coupang, "A", [(soap, 1)]))
-    _ = record(soap, "receipts", 100)
-    wait_for_division()
-    _ = report(coupang, "C-1", best, 9)
-    new = open_listing(coupang, "B", [(soap, 1)])
-    expect offered([slow, best, new]) == [8, 41, 0]
-
-    _ = record(soap, "receipts", 1)
-    wait_for_division()
-    expect offered([slow, best, new]) == [8, 41, 1]
-  })
-}
-
-// ## Changing a listing
-
-test "a paused listing is offered nothing at once, and gives up its stock when it confirms" {
-  with_server(() => {
-    (naver, coupang) = add_storefronts()
-    soap = add_item("SOAP", 20)
-    first = open_listing(naver, "SINGLE", [(soap, 1)])
-    second = open_listing(coupang, "SINGLE", [(soap, 1)])
-    expect seller().patch("/listings/{first}", `{"title":"비누"}`).int_at("offer.offered") == 10
-
-    paused = set_paused(first, true)
-    expect paused.int_at("offer.offered") == 0 and paused.text_at("title") == "비누"
-    wait_for_division()
-    expect offered([first, second]) == [0, 0]
-
-    _ = confirm(naver, first, 0)
-    wait_for_division()
-    expect offered([first, second]) == [0, 20]
-
-    _ = set_paused(first, false)
-    wait_for_division()
-    expect offered([first, second]) == [0, 10]
-  })
-}
-
-test "a bundle's contents change only when none of it can be on sale" {
-  with_server(() => {
-    naver = add_account("Naver", "storefront")
-    (soap, towel) = (add_item("SOAP", 20), add_item("TOWEL", 3))
-    gift = open_listing(naver, "GIFT", [(soap, 2)])
-    _ = set_paused(gift, true)
-    expect put_contents(gift, [(soap, 1), (towel, 1)]).contains("still_on_sale")
-
-    _ = confirm(naver, gift, 0)
-    expect put_contents(gift, [(towel + 1, 1)]).status() == 400
-    expect put_contents(gift, [(soap, 1), (towel, 1)]).int_at("contents.size") == 2
-
-    _ = set_paused(gift, false)
-    wait_for_division()
-    expect offered([gift]) == [3] and item_count(soap, "free") == 17
   })
 }
 

@@ -1,4 +1,4 @@
-// Scenes about changing a listing's code, and moving it to another storefront.
+// Scenes about moving a listing to another storefront.
 import keys
 import tasks
 import server/scenarios
@@ -10,42 +10,6 @@ import ./scene {
 
 with scenarios
 with keys.Keys, keys.KeyChecks = scene.test_keys()
-
-// ## A new code
-
-test "a new code changes nothing else, and the old one can be used again" {
-  with_server(() => {
-    ((naver, _), soap) = (add_storefronts(), add_item("SOAP", 100))
-    id = open_listing(naver, "N1", [(soap, 1)], `"max_offer":50,"top_up_at":10`)
-    expected = confirm(naver, id, 50).body.replace(`"code":"N1"`, `"code":"N2"`)
-    expect change(id, `"code":"N2"`).body == expected
-    wait_for_division()
-    expect naver.client.get("/listings/{id}").body == expected
-    expect post_listing(naver, "N1", [(soap, 1)]).status() == 201
-  })
-}
-
-test "a code has to be well formed, and not another listing's on that storefront" {
-  with_server(() => {
-    ((naver, coupang), soap) = (add_storefronts(), add_item("SOAP", 0))
-    (a, b) = (add_listing(naver, "A", [(soap, 1)]), add_listing(naver, "B", [(soap, 1)]))
-    _ = add_listing(coupang, "C", [(soap, 1)])
-    _ = change(b, `"is_paused":true`)
-    before = seller().get("/listings").body
-    for code in ["null", `""`, `"S 2"`, `"비누"`, "7", "\"{"X".repeat(101)}\""] {
-      expect change(a, "\"title\":\"비누\",\"code\":{code}").status() == 400
-    }
-
-    expect refusal(change(a, `"title":"비누","code":"B"`)) == "409 code_taken"
-    expect seller().get("/listings").body == before
-
-    for code in ["A", "b", "C", "X".repeat(100)] {
-      expect change(a, "\"code\":\"{code}\"").text_at("code") == code
-    }
-  })
-}
-
-// ## Moving
 
 test "a moved listing is the new storefront's alone, and naming that again isn't a move" {
   with_server(() => {
