@@ -3,9 +3,14 @@
 // display old offers, report sales late and lose the replies, and their confirmations arrive late,
 // twice and out of order. Now and then a site sells more than it was displaying.
 import json
+import keys
 import random
+import server/scenarios
 import server/test_db
 import ./scene { Account }
+
+with scenarios
+with keys.Keys, keys.KeyChecks = scene.test_keys()
 
 const item_count = 3
 const opening_stock = 40
@@ -41,7 +46,7 @@ fn Page.exposure(self) -> Int {
 
 data OpenOrder { id: Int, pieces: List<Int> }
 
-pub type Market {
+type Market {
   rng: random.Rng,
   shops: List<Account>,
   items: List<Int>,
@@ -51,11 +56,11 @@ pub type Market {
   references: Int = 0,
   // The page that the last step was about.
   page: Int = 0,
-  pub readonly reached: Set<Rarity> = Set(),
+  reached: Set<Rarity> = Set(),
 }
 
 // What a play has to run into, or it tests less than it seems to.
-pub type Rarity = held_for_unreported_sales | repeated_report | oversold_order
+type Rarity = held_for_unreported_sales | repeated_report | oversold_order
 
 const recipes: List<[Int; item_count]> = [[1, 0, 0], [2, 0, 0], [0, 1, 0], [2, 1, 1], [0, 3, 1]]
 
@@ -63,7 +68,7 @@ fn parts(items: [Int], contents: [Int; item_count]) -> List<(Int, Int)> {
   List.filled_by(item_count, at => (items[at], contents[at])).filter(((_, pieces)) => pieces > 0)
 }
 
-pub fn open(seed: u64) -> Market {
+fn open(seed: u64) -> Market {
   (naver, coupang) = scene.add_storefronts()
   items = ["SOAP", "TOWEL", "BOX"].map(sku => scene.add_item(sku, opening_stock))
   pages = List.filled_by(recipes.size, at => {
@@ -82,7 +87,7 @@ pub fn open(seed: u64) -> Market {
 }
 
 // Does one thing at random, and checks the rules.
-pub fn Market.step(edit self) {
+fn Market.step(edit self) {
   // The hard cases take several steps on one page.
   if @rng.below(5) == 0 { @page = @rng.below(@pages.size) }
   (page, item, pieces) = (@page, @rng.below(item_count), @rng.below(12) + 1)
@@ -240,7 +245,7 @@ fn Market.set_paused(edit self, at: Int, is_paused: Bool) {
 }
 
 // Gives one listing a new max_offer and top_up_at, either of which may be null.
-pub fn Market.change_limits(edit self) {
+fn Market.change_limits(edit self) {
   (at, low, gap) = (@rng.below(@pages.size), @rng.below(5), @rng.below(10) + 1)
   edit page = @pages[at]
   page.max_offer = if @rng.below(4) == 0 { none } else { low + gap }
@@ -251,11 +256,11 @@ pub fn Market.change_limits(edit self) {
   @check_books()
 }
 
-pub type MoveOutcome = moved | still_displayed | sales_unreported | only_held
+type MoveOutcome = moved | still_displayed | sales_unreported | only_held
 
 // Tries to move the last step's listing to the other storefront. Half of the time it's taken off
 // display first, though some of its sales may still be unreported.
-pub fn Market.try_move(edit self) -> MoveOutcome {
+fn Market.try_move(edit self) -> MoveOutcome {
   at = @page
   if @rng.below(2) == 0 {
     @set_paused(at, true)
@@ -359,7 +364,7 @@ fn Market.check_books(self) {
 
 // Once the storefronts catch up, no stock is stuck: no listing could be offered another unit,
 // unless it's at its maximum or between top-ups.
-pub fn Market.settle(edit self) {
+fn Market.settle(edit self) {
   for at in 0..@pages.size { @report_all(at) }
   for _ in 0..2 {
     scene.wait_for_division()
@@ -382,7 +387,7 @@ pub fn Market.settle(edit self) {
 }
 
 // Little happens on an empty shelf, so this brings each item back up to what it opened with.
-pub fn Market.restock(edit self) {
+fn Market.restock(edit self) {
   for item in 0..item_count {
     if @available(item) < opening_stock {
       @record(item, "receipts", opening_stock - @available(item))
@@ -390,4 +395,57 @@ pub fn Market.restock(edit self) {
   }
 
   @settle()
+}
+
+// ## Plays
+
+test "slow storefronts never have more on display or unreported than is held for them" {
+  set_time_limit(5m)
+  seed = u64(each(1, 2, 3, 4))
+  scene.with_server(() => {
+    var played = open(seed)
+    for _ in 0..6 {
+      for _ in 0..70 { played.step() }
+      played.settle()
+      played.restock()
+    }
+
+    expect played.reached == Set.of(Rarity.all)
+  })
+}
+
+test "slow storefronts are as safe while the seller keeps changing max_offer and top_up_at" {
+  set_time_limit(5m)
+  seed = u64(each(5, 6))
+  scene.with_server(() => {
+    var played = open(seed)
+    for _ in 0..6 {
+      for _ in 0..7 {
+        played.change_limits()
+        for _ in 0..10 { played.step() }
+      }
+
+      played.settle()
+      played.restock()
+    }
+  })
+}
+
+test "a move never leaves a slow storefront with units on display or sales that it can't report" {
+  set_time_limit(5m)
+  seed = u64(each(7, 8))
+  scene.with_server(() => {
+    var played = open(seed), outcomes = Set<MoveOutcome>()
+    for _ in 0..5 {
+      for _ in 0..10 {
+        for _ in 0..6 { played.step() }
+        outcomes.add(played.try_move())
+      }
+
+      played.settle()
+      played.restock()
+    }
+
+    expect outcomes == Set.of(MoveOutcome.all)
+  })
 }
