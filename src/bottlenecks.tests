@@ -1,3 +1,4 @@
+import ./generated { Count, Drawn, stock_of }
 import ./limits { Limits }
 import ./offers { Listing, Offer }
 import ./pieces { Stock }
@@ -65,23 +66,17 @@ test "a listing that reaches its maximum is limited by nothing, even by taking t
 
 // ## Generated shelves
 
-type FewItems = Int where 0 <= it <= 3
-type FewPieces = Int where 1 <= it <= 8
 type FewUnits = Int where 1 <= it <= 20
-type Count = Int where -2 <= it <= 60
 
-data Drawn {
-  first: (FewItems, FewPieces),
-  more: List<(FewItems, FewPieces)>,
-  sales: u8,
-  max_offer: FewUnits?,
-}
-
-fn Drawn.listing(self, id: Int) -> Listing {
-  var contents: pieces.Contents = Map()
-  for (item, count) in [@first] + @more.first_items(2) { contents[item] = count }
-  limits = Limits { max_offer: @max_offer.map(most => limits.MaxOffer(most)) }
-  Listing { id, contents, sales: @sales, is_paused: false, offer: Offer {}, limits }
+fn listing_of(drawn: Drawn<FewUnits>, id: Int) -> Listing {
+  Listing {
+    id,
+    contents: drawn.contents(),
+    sales: drawn.sales,
+    is_paused: false,
+    offer: Offer {},
+    limits: Limits { max_offer: drawn.most.map(most => limits.MaxOffer(most)) },
+  }
 }
 
 // Where a listing that has `units` stands in the line for another, as NOTES.md gives it.
@@ -91,10 +86,10 @@ fn place_in_line(listing: Listing, units: Int) -> (F64, Int, Int) {
 
 test "an item limits the listings whose next unit the offers ahead of it leave no room for" (
   counts: [Count; 4],
-  drawn: List<Drawn>,
+  drawn: List<Drawn<FewUnits>>,
 ) {
-  available = Stock { counts: Map.of_pairs(List.filled_by(4, item => (item, Int(counts[item])))) }
-  listings = offers.revise(List.filled_by(drawn.size, id => drawn[id].listing(id)), available)
+  available = stock_of(counts)
+  listings = offers.revise(List.filled_by(drawn.size, id => listing_of(drawn[id], id)), available)
   report = ranked(Shelf { listings, available })
   expect report.map(entry => -entry.limited.size).is_sorted()
 

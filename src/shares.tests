@@ -1,3 +1,4 @@
+import ./generated { Count, Drawn, stock_of }
 import ./pieces { Contents }
 
 const soap = 1
@@ -76,28 +77,17 @@ test "an empty shelf, and the largest numbers" {
 }
 
 // ## Generated shelves
-// There are only four items, so listings often share them.
 
-type FewItems = Int where 0 <= it <= 3
-type FewPieces = Int where 1 <= it <= 5
-type Count = Int where -5 <= it <= 300
-data Drawn { first: (FewItems, FewPieces), more: List<(FewItems, FewPieces)>, sales: u8, most: u8? }
-
-fn Drawn.listing(self) -> Listing {
-  var contents: Contents = Map()
-  for (item, count) in [@first] + @more.first_items(2) { contents[item] = count }
-  Listing { contents, sales: @sales, most: if @most is some(most) { most } else { 1_000 } }
-}
-
-fn stock_of(counts: [Count; 4]) -> Stock {
-  Stock { counts: Map.of_pairs(List.filled_by(4, item => (item, Int(counts[item])))) }
+fn listing_of(drawn: Drawn<u8>) -> Listing {
+  most = if drawn.most is some(units) { Int(units) } else { 1_000 }
+  Listing { contents: drawn.contents(), sales: drawn.sales, most }
 }
 
 test "a division fits the stock, and leaves nothing that a listing could use" (
   counts: [Count; 4],
-  drawn: List<Drawn>,
+  drawn: List<Drawn<u8>>,
 ) {
-  listings = drawn.map(each => each.listing())
+  listings = drawn.map(each => listing_of(each))
   given = divide(stock_of(counts), demands_of(listings))
 
   var left = counts.map(count => max(Int(count), 0))
@@ -114,13 +104,14 @@ test "a division fits the stock, and leaves nothing that a listing could use" (
 
 test "of two listings with the same contents, the slower never gets more" (
   counts: [Count; 4],
-  drawn: List<Drawn>,
-  twin: Drawn,
+  drawn: List<Drawn<u8>>,
+  twin: Drawn<u8>,
   more_sales: u8,
 ) {
-  slower = twin.listing()
+  slower = listing_of(twin)
   faster = Listing { ..copy slower, sales: slower.sales + more_sales + 1 }
-  given = divide(stock_of(counts), demands_of([slower, faster] + drawn.map(each => each.listing())))
+  given =
+    divide(stock_of(counts), demands_of([slower, faster] + drawn.map(each => listing_of(each))))
   expect given[0] <= given[1]
 }
 
@@ -140,19 +131,19 @@ fn expect_in_proportion(counts: [Int], listings: [Listing]) {
 
 test "no listing goes short for the sake of one that has more for its sales" (
   counts: [Count; 4],
-  drawn: List<Drawn>,
+  drawn: List<Drawn<u8>>,
 ) {
-  expect_in_proportion(counts.map(count => Int(count)), drawn.map(each => each.listing()))
+  expect_in_proportion(counts.map(count => Int(count)), drawn.map(each => listing_of(each)))
 }
 
 type LargeCount = Int where 0 <= it <= 1_000_000_000
 
 test "no listing goes short with the largest stock and sales either" (
   counts: [LargeCount; 4],
-  drawn: List<(Drawn, u32)>,
+  drawn: List<(Drawn<u8>, u32)>,
 ) {
   listings =
-    drawn.map(((each, sales)) => Listing { ..each.listing(), sales, most: Int.max_value() })
+    drawn.map(((each, sales)) => Listing { ..listing_of(each), sales, most: Int.max_value() })
   expect_in_proportion(counts.map(count => Int(count)), listings)
 }
 
@@ -178,9 +169,9 @@ fn plain_units(counts: [Count; 4], listings: [Listing]) -> List<Int> {
 
 test "a division is the same as handing out a unit at a time" (
   counts: [Count; 4],
-  drawn: List<(Drawn, u8?)>,
+  drawn: List<(Drawn<u8>, u8?)>,
 ) {
-  listings = drawn.map(((each, has)) => Listing { ..each.listing(), has: has else 0 })
+  listings = drawn.map(((each, has)) => Listing { ..listing_of(each), has: has else 0 })
   expected = plain_units(counts, listings)
   expect levels.fill(stock_of(counts), demands_of(listings)).map(share => share.units) == expected
   expect divide(stock_of(counts), demands_of(listings)) == expected
@@ -188,9 +179,9 @@ test "a division is the same as handing out a unit at a time" (
 
 test "no listing has a second unit before each has had its chance at one, best sellers first" (
   counts: [Count; 4],
-  drawn: List<Drawn>,
+  drawn: List<Drawn<u8>>,
 ) {
-  listings = drawn.map(each => each.listing())
+  listings = drawn.map(each => listing_of(each))
   given = divide(stock_of(counts), demands_of(listings))
 
   var left = counts.map(count => Int(count))
