@@ -19,6 +19,14 @@ test "only the seller hands out tokens, and a new token ends the last one" {
   })
 }
 
+test "asking for a token ignores the body" {
+  with_server(() => {
+    naver = add_account("Naver", "storefront")
+    expect seller().post("/accounts/{naver.id}/token", "junk").status() == 201
+    expect naver.client.get("/listings").status() == 401
+  })
+}
+
 test "the first account gets no token, since one couldn't end ADMIN_TOKEN" {
   with_server(() => {
     refusal = seller().post("/accounts/1/token", "")

@@ -2,8 +2,9 @@
 import keys
 import server/scenarios
 import ./scene {
-  add_item, add_listing, add_storefronts, confirm, confirm_at, item_count, offered, open_listing,
-  record, report, seller, wait_for_division, with_server,
+  add_item, add_listing, add_storefronts, confirm, confirm_at, held, item_count, offered,
+  open_listing, open_singles, record, record_and_wait, report, seller, set_paused,
+  wait_for_division, warnings, with_server,
 }
 
 with scenarios
@@ -81,5 +82,40 @@ test "while most of the stock awaits confirmation, a listing with none is served
     _ = record(soap, "receipts", 1)
     wait_for_division()
     expect offered([slow, best, new]) == [8, 41, 1]
+  })
+}
+
+test "breakage doesn't cut an offer to fit beside a cut that isn't confirmed" {
+  with_server(() => {
+    (naver, coupang) = add_storefronts()
+    (soap, a, b) = open_singles(naver, coupang)
+    _ = set_paused(a, true)
+    wait_for_division()
+    record_and_wait(soap, "breakage", 10)
+    expect offered([a, b]) == [0, 10] and held([a]) == [10] and item_count(soap, "free") == -10
+
+    expect warnings(report(naver, "N-1", a, 10)) == (0, 0)
+    expect offered([b]) == [0] and held([b]) == [10]
+    expect warnings(report(coupang, "C-1", b, 10)) == (0, 10)
+  })
+}
+
+test "a listing's share of a receipt stays free until it confirms its cut" {
+  with_server(() => {
+    (naver, coupang) = add_storefronts()
+    (soap, a, b) = open_singles(naver, coupang)
+    record_and_wait(soap, "breakage", 2)
+    _ = confirm(coupang, b, 9)
+    wait_for_division()
+    record_and_wait(soap, "receipts", 1_000)
+    expect offered([a, b]) == [9, 509] and held([a]) == [10] and item_count(soap, "free") == 499
+    for (awaits, listing) in [(true, a), (false, b)] {
+      found = seller().get("/listings?awaits_confirmation={awaits}")
+      expect found.int_at("items.size") == 1 and found.int_at("items.0.id") == listing
+    }
+
+    _ = confirm(naver, a, 9)
+    wait_for_division()
+    expect offered([a, b]) == [509, 509] and item_count(soap, "free") == 0
   })
 }

@@ -3,9 +3,9 @@ import keys
 import tasks
 import server/scenarios
 import ./scene {
-  add_account, add_item, add_listing, add_storefronts, change, close, confirm, confirm_at,
-  item_count, move_to, offered, open_listing, post_listing, record, refusal, report, seller,
-  set_paused, wait_for_division, with_server,
+  add_account, add_item, add_listing, add_storefronts, change, close, confirm, confirm_at, held,
+  item_count, move_to, offered, open_listing, open_singles, post_listing, record, refusal, report,
+  seller, set_paused, wait_for_division, with_server,
 }
 
 with scenarios
@@ -149,6 +149,17 @@ test "a listing doesn't move while its old storefront may be selling any of it" 
 
     // A confirmation from its first time on Naver arrives late.
     expect refusal(confirm_at(naver, a, 1, 0)) == "409 wrong_revision"
+  })
+}
+
+test "a move to no storefront is refused for that, even while the listing holds stock" {
+  with_server(() => {
+    (naver, coupang) = add_storefronts()
+    (_, a, _) = open_singles(naver, coupang)
+    expect close(seller(), report(naver, "N-1", a, 5).int_at("id"), "ship").status() == 200
+    wait_for_division()
+    expect held([a]) == [5]
+    expect refusal(change(a, `"storefront_id":999`)) == "400 unknown_storefront"
   })
 }
 

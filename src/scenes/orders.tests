@@ -2,11 +2,11 @@
 import json
 import keys
 import tasks
-import server/scenarios { BodyType, Reply, TestClient }
+import server/scenarios { BodyType, TestClient }
 import ./scene {
   add_account, add_item, add_listing, add_storefronts, close, confirm, contents_json, held,
-  item_count, offered, open_listing, put_contents, record, report, seller, set_paused,
-  wait_for_division, with_server,
+  item_count, offered, open_listing, open_singles, put_contents, record, record_and_wait, report,
+  seller, set_paused, wait_for_division, warnings, with_server,
 }
 
 with scenarios
@@ -104,6 +104,44 @@ test "a canceled order's pieces are offered again" {
   })
 }
 
+test "an offer that a mistaken order has cut stays cut until it's confirmed" {
+  with_server(() => {
+    (naver, coupang) = add_storefronts()
+    (_, a, b) = open_singles(naver, coupang)
+    expect report(naver, "N-1", a, 100_001).status() == 400
+
+    order = report(naver, "N-1", a, 100_000)
+    expect warnings(order) == (99_990, 99_980)
+    expect offered([a, b]) == [0, 0] and held([b]) == [10]
+
+    _ = close(naver.client, order.int_at("id"), "cancel")
+    wait_for_division()
+    expect offered([a, b]) == [10, 0]
+
+    _ = confirm(coupang, b, 0)
+    wait_for_division()
+    expect offered([a, b]) == [10, 10]
+  })
+}
+
+test "an order that replaces a larger one counts as a new sale" {
+  with_server(() => {
+    (naver, coupang) = add_storefronts()
+    (soap, a, b) = open_singles(naver, coupang)
+    first = report(naver, "N-1", a, 10)
+    expect warnings(first) == (0, 0)
+    expect warnings(report(naver, "N-2", a, 9)) == (9, 0)
+
+    _ = close(naver.client, first.int_at("id"), "cancel")
+    wait_for_division()
+    expect item_count(soap, "ordered") == 9 and offered([a, b]) == [1, 0] and held([b]) == [10]
+
+    _ = confirm(coupang, b, 0)
+    wait_for_division()
+    expect offered([a, b]) == [10, 1]
+  })
+}
+
 test "an order ships whole or not at all, and once" {
   with_server(() => {
     (naver, staff) = (add_account("Naver", "storefront"), add_account("민준", "warehouse").client)
@@ -192,27 +230,34 @@ test "only no body or an empty object closes an order, whatever type the body is
   })
 }
 
+test "a body is refused before the order is looked for" {
+  with_server(() => {
+    (naver, coupang) = add_storefronts()
+    (_, a, _) = open_singles(naver, coupang)
+    order = report(naver, "N-1", a, 5).int_at("id")
+    expect close(seller(), order, "ship").status() == 200
+    for (shop, id, status) in [(naver, order, 409), (coupang, order, 404), (naver, 999, 404)] {
+      expect close(shop.client, id, "cancel").status() == status
+      expect shop.client.post("/orders/{id}/cancel", `{"quantity":1}`).status() == 400
+    }
+  })
+}
+
+test "a query name that a route doesn't list is ignored, even a quantity to cancel" {
+  with_server(() => {
+    (naver, coupang) = add_storefronts()
+    (soap, a, _) = open_singles(naver, coupang)
+    order = report(naver, "N-1", a, 5).int_at("id")
+    expect seller().get("/orders?stauts=shipped").text_at("items.0.status") == "open"
+    expect seller().get("/items?sku=NONE").int_at("items.0.id") == soap
+
+    canceled = naver.client.post("/orders/{order}/cancel?quantity=1", "")
+    expect canceled.status() == 200 and canceled.text_at("status") == "canceled"
+    expect item_count(soap, "ordered") == 0
+  })
+}
+
 // ## Orders that can't be filled
-
-// Naver's single and Coupang's, of one soap that has 20 on hand.
-fn open_singles(naver: scene.Account, coupang: scene.Account) -> (Int, Int, Int) {
-  soap = add_item("SOAP", 0)
-  (a, b) = (add_listing(naver, "A", [(soap, 1)]), add_listing(coupang, "B", [(soap, 1)]))
-  record_and_wait(soap, "receipts", 20)
-  (soap, a, b)
-}
-
-fn record_and_wait(item: Int, kind: Str, pieces: Int) {
-  expect record(item, kind, pieces).status() == 200
-  wait_for_division()
-}
-
-// A new order's `oversold` and `unfillable`.
-fn warnings(order: Reply) -> (Int, Int) {
-  expect order.status() == 201
-  wait_for_division()
-  (order.int_at("oversold"), order.int_at("unfillable"))
-}
 
 test "an order within its hold shows what the shelf couldn't fill, and always will" {
   with_server(() => {

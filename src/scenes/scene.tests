@@ -63,6 +63,11 @@ pub fn record(item: Int, kind: Str, pieces: Int) -> Reply {
   seller().post("/items/{item}/{kind}", json.object().put("pieces", pieces).finish())
 }
 
+pub fn record_and_wait(item: Int, kind: Str, pieces: Int) {
+  expect record(item, kind, pieces).status() == 200
+  wait_for_division()
+}
+
 pub fn add_item(sku: Str, pieces: Int) -> Int {
   body = json.object().put("sku", sku).put("name", sku).finish()
   id = seller().post("/items", body).int_at("id")
@@ -111,6 +116,15 @@ pub fn open_listing(shop: Account, code: Str, contents: [(Int, Int)], settings: 
   id = add_listing(shop, code, contents, settings)
   wait_for_division()
   id
+}
+
+// Naver's single and Coupang's, of one soap that has 20 on hand. Each is offered 10.
+// Returns the ids of the soap and the two listings.
+pub fn open_singles(naver: Account, coupang: Account) -> (Int, Int, Int) {
+  soap = add_item("SOAP", 0)
+  (a, b) = (add_listing(naver, "A", [(soap, 1)]), add_listing(coupang, "B", [(soap, 1)]))
+  record_and_wait(soap, "receipts", 20)
+  (soap, a, b)
 }
 
 pub fn change(listing: Int, settings: Str) -> Reply {
@@ -166,6 +180,13 @@ pub fn report(shop: Account, reference: Str, listing: Int, quantity: Int) -> Rep
   body =
     json.object().put("reference", reference).put("listing_id", listing).put("quantity", quantity)
   shop.client.post("/orders", body.finish())
+}
+
+// Returns a new order's `oversold` and `unfillable`, once the offers have followed it.
+pub fn warnings(order: Reply) -> (Int, Int) {
+  expect order.status() == 201
+  wait_for_division()
+  (order.int_at("oversold"), order.int_at("unfillable"))
 }
 
 // `how` is "cancel" or "ship".
