@@ -143,7 +143,7 @@ fn add_parts(edit tx: Tx, turn: Turn, listing_id: Int, contents: Contents) {
 
 // ## Changing
 
-data Settings is Json, Row {
+data Editable is Json, Row {
   storefront_id: Int,
   code: Code,
   title: Name,
@@ -151,12 +151,12 @@ data Settings is Json, Row {
   limits: Flat<Limits>,
 }
 
-data Saved is Row { settings: Settings, offer: Offer, is_mid_top_up: Bool }
+data Saved is Row { editable: Editable, offer: Offer, is_mid_top_up: Bool }
 
-fn change_listing(seller: Seller, edit tx: Tx, id: Int, patch: http.Patch<Settings>) -> Listing {
+fn change_listing(seller: Seller, edit tx: Tx, id: Int, patch: http.Patch<Editable>) -> Listing {
   turn = access.take_turn(edit tx)
   listings = access.all_listings(turn)
-  Saved { settings: before, offer, is_mid_top_up } =
+  Saved { editable: before, offer, is_mid_top_up } =
     error.found(tx.one<Saved>("select * from {listings} where id = {id}"))
   after = patch.applied_to(before)
   is_move = after.storefront_id != before.storefront_id
