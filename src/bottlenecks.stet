@@ -25,7 +25,7 @@ fn ranked(shelf: Shelf) -> List<Bottleneck> {
   listings = shelf.listings.filter(listing => not listing.is_paused)
   filled = levels.fill(
     shelf.available,
-    listings.map(listing => listing.demand(has: 0, most: listing.limits.most())),
+    listings.map(listing => listing.demand(has: 0, most: listing.settings.most())),
   )
 
   var by_item = Map<ItemId, Bottleneck>()

@@ -1,7 +1,7 @@
 import ./generated { Count, Drawn, stock_of }
-import ./limits { Limits }
 import ./offers { Listing, Offer }
 import ./pieces { Stock }
+import ./settings { Settings }
 
 const soap = 1
 const towel = 2
@@ -54,13 +54,13 @@ test "soap that's too little for another large pack doesn't limit the gifts" {
 
 test "a listing that reaches its maximum is limited by nothing, even by taking the last piece" {
   var shelf = shelf_of([(soap, 10)], [[soap], [soap]])
-  shelf.listings[0].limits.max_offer = 6
+  shelf.listings[0].settings.max_offer = 6
   expect ranked(shelf) == [Bottleneck { item_id: soap, used_by: 2, limited: [0, 1] }]
 
-  shelf.listings[0].limits.max_offer = 5
+  shelf.listings[0].settings.max_offer = 5
   expect ranked(shelf) == [Bottleneck { item_id: soap, used_by: 2, limited: [1] }]
 
-  shelf.listings[1].limits.max_offer = 5
+  shelf.listings[1].settings.max_offer = 5
   expect ranked(shelf) == []
 }
 
@@ -75,7 +75,7 @@ fn listing_of(drawn: Drawn<FewUnits>, id: Int) -> Listing {
     sales: drawn.sales,
     is_paused: false,
     offer: Offer {},
-    limits: Limits { max_offer: drawn.most.map(most => limits.MaxOffer(most)) },
+    settings: Settings { max_offer: drawn.most.map(most => settings.MaxOffer(most)) },
   }
 }
 
@@ -105,7 +105,7 @@ test "an item limits the listings whose next unit the offers ahead of it leave n
         }
       }
 
-      left < listing.contents[item] and listing.limits.max_offer != listing.offer.offered
+      left < listing.contents[item] and listing.settings.max_offer != listing.offer.offered
     })
 
     named = report.filter(entry => entry.item_id == item).flat_map(entry => entry.limited)

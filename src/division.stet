@@ -9,9 +9,9 @@ import server/db { Tx }
 import server/http
 import server/jobs_sql
 import ./access { Survey, Turn }
-import ./limits { Limits }
 import ./offers { Listing, Offer }
 import ./pieces { ItemId, Pieces, Stock }
+import ./settings { Settings }
 
 const recent_sales_period = 14 * 24h
 
@@ -97,7 +97,7 @@ data ListingRow is Row {
   is_paused: Bool,
   sales: Size,
   offer: Offer,
-  limits: Limits,
+  settings: Settings,
   is_mid_top_up: Bool,
   item_ids: List<ItemId>,
   pieces: List<Pieces>,
@@ -129,7 +129,7 @@ pub fn load(edit tx: Tx, survey: Survey) -> Shelf {
     sales: row.sales,
     is_paused: row.is_paused,
     offer: row.offer,
-    limits: row.limits,
+    settings: row.settings,
     is_mid_top_up: row.is_mid_top_up,
   })
 

@@ -12,9 +12,9 @@ import server/verbs { Verbs }
 import ./access { Caller, Listings, Seller, Storefront, Turn }
 import ./division
 import ./fields { Code, Name, Paging }
-import ./limits { Limits }
 import ./offers { Offer }
 import ./pieces { Pieces }
+import ./settings { Settings }
 
 pub fn add_routes(edit router: http.Router<Text>) {
   router.change("POST /listings", add_listing)
@@ -74,7 +74,7 @@ data Listing is Json, Row {
   title: Text,
   contents: json.AsText<List<Part>>,
   is_paused: Bool,
-  limits: Flat<Limits>,
+  settings: Flat<Settings>,
   offer: Offer,
   last_displayed: Int?,
   confirmed_at: Moment?,
@@ -109,17 +109,17 @@ data NewListing is Json {
   code: Code,
   title: Name,
   contents: Contents,
-  limits: Flat<Limits>,
+  settings: Flat<Settings>,
 }
 
 fn add_listing(seller: Seller, edit tx: Tx, new: NewListing) -> Created<Listing> {
   turn = access.take_turn(edit tx)
   check_storefront(edit tx, seller, new.storefront_id)
 
-  limits = new.limits.value
+  settings = new.settings.value
   added = tx.execute_one<Int>("""
     insert into {access.all_listings(turn)} (storefront_id, code, title, max_offer, top_up_at)
-    values ({new.storefront_id}, {new.code}, {new.title}, {limits.max_offer}, {limits.top_up_at})
+    values ({new.storefront_id}, {new.code}, {new.title}, {settings.max_offer}, {settings.top_up_at})
     on conflict (storefront_id, code) do nothing returning id
     """)
   id = added else fail code_taken()
@@ -148,7 +148,7 @@ data Editable is Json, Row {
   code: Code,
   title: Name,
   is_paused: Bool,
-  limits: Flat<Limits>,
+  settings: Flat<Settings>,
 }
 
 data Saved is Row { editable: Editable, offer: Offer, is_mid_top_up: Bool }
@@ -172,21 +172,21 @@ fn change_listing(seller: Seller, edit tx: Tx, id: Int, patch: http.Patch<Editab
   // lower number or report those sales.
   if is_move and offer.held > 0 { fail still_on_sale() }
 
-  limits = after.limits.value
-  offered = if after.is_paused { offer.paused().offered } else { offer.within(limits).offered }
-  top_up_goes_on = before.limits.value.is_topping_up(offer.offered, is_mid_top_up)
-    and limits.lets_top_up_go_on(offered)
+  settings = after.settings.value
+  offered = if after.is_paused { offer.paused().offered } else { offer.within(settings).offered }
+  top_up_goes_on = before.settings.value.is_topping_up(offer.offered, is_mid_top_up)
+    and settings.lets_top_up_go_on(offered)
   tx.must_change("""
     update {listings}
     set storefront_id = {after.storefront_id}, code = {after.code}, title = {after.title},
-      is_paused = {after.is_paused}, max_offer = {limits.max_offer}, top_up_at = {limits.top_up_at},
+      is_paused = {after.is_paused}, max_offer = {settings.max_offer}, top_up_at = {settings.top_up_at},
       offered = {offered}, is_mid_top_up = {top_up_goes_on},
       last_displayed = case when {is_move} then null else last_displayed end,
       confirmed_at = case when {is_move} then null else confirmed_at end
     where id = {id}
     """)
   if before.is_paused and not after.is_paused { check_quota(edit tx, turn) }
-  if after.is_paused != before.is_paused or limits != before.limits.value {
+  if after.is_paused != before.is_paused or settings != before.settings.value {
     division.request(edit tx, turn)
   }
 

@@ -4,8 +4,8 @@ part proofs/offers
 import json { Json }
 import sql { Row }
 import ./levels { Demand }
-import ./limits { Limits }
 import ./pieces { Contents, ItemId, Stock }
+import ./settings { Settings }
 import ./shares
 
 // All in units of the listing.
@@ -47,11 +47,11 @@ pub fn Offer.paused(self) -> Offer {
 }
 
 // Like any cut, this lets go of nothing until the storefront confirms.
-pub fn Offer.within(self, limits: Limits) -> Offer {
-  claim result.offered == min(@offered, limits.max_offer else @offered)
+pub fn Offer.within(self, settings: Settings) -> Offer {
+  claim result.offered == min(@offered, settings.max_offer else @offered)
   claim result.held == @held and result.revision == @revision
 
-  @changed_to(min(@offered, limits.most()))
+  @changed_to(min(@offered, settings.most()))
 }
 
 pub type Refusal = wrong_revision | more_than_held
@@ -76,11 +76,11 @@ pub data Listing {
   sales: Size,
   is_paused: Bool,
   offer: Offer,
-  limits: Limits = Limits {},
+  settings: Settings = Settings {},
   is_mid_top_up: Bool = false,
 }
 
-fn Listing.is_topping_up(self) -> Bool { @limits.is_topping_up(@offer.offered, @is_mid_top_up) }
+fn Listing.is_topping_up(self) -> Bool { @settings.is_topping_up(@offer.offered, @is_mid_top_up) }
 
 // The listing stops here as stock is divided.
 fn Listing.most(self) -> Int {
@@ -88,14 +88,14 @@ fn Listing.most(self) -> Int {
     == if @is_paused {
       0
     } else if is_between_top_ups(self) {
-      min(@offer.offered, @limits.max_offer else @offer.offered)
+      min(@offer.offered, @settings.max_offer else @offer.offered)
     } else {
-      @limits.max_offer else Int.max_value()
+      @settings.max_offer else Int.max_value()
     }
 
   if @is_paused { return 0 }
-  if @limits.top_up_at is none or @is_topping_up() { return @limits.most() }
-  min(@offer.offered, @limits.most())
+  if @settings.top_up_at is none or @is_topping_up() { return @settings.most() }
+  min(@offer.offered, @settings.most())
 }
 
 spec fn pieces_in(listing: Listing, item: ItemId) -> Int { listing.contents.get(item) else 0 }
@@ -118,7 +118,7 @@ spec fn follows(before: Listing, after: Listing) -> Bool {
 }
 
 spec fn is_between_top_ups(listing: Listing) -> Bool {
-  listing.limits.top_up_at is some(low)
+  listing.settings.top_up_at is some(low)
     and listing.offer.offered > low
     and not listing.is_mid_top_up
 }
@@ -126,7 +126,7 @@ spec fn is_between_top_ups(listing: Listing) -> Bool {
 // A top-up goes on exactly as long as the offer is short of its share.
 spec fn tracks_top_up(before: Listing, after: Listing, share: Int) -> Bool {
   after.is_mid_top_up
-    == (before.limits.top_up_at is not none
+    == (before.settings.top_up_at is not none
       and not is_between_top_ups(before)
       and after.offer.offered < share)
 }
@@ -134,7 +134,7 @@ spec fn tracks_top_up(before: Listing, after: Listing, share: Int) -> Bool {
 spec fn has_enough(listing: Listing) -> Bool {
   listing.is_paused
     or is_between_top_ups(listing)
-    or listing.limits.max_offer is some(most) and listing.offer.offered == most
+    or listing.settings.max_offer is some(most) and listing.offer.offered == most
 }
 
 // The pieces of an item that the first `count` listings take, if each has its `units`.
@@ -154,7 +154,7 @@ pub fn revise(listings: [Listing], available: Stock) -> List<Listing> {
   }
 
   claim every listing in result {
-    if listing.limits.max_offer is some(most) { listing.offer.offered <= most }
+    if listing.settings.max_offer is some(most) { listing.offer.offered <= most }
   }
 
   claim every at, listing in listings {

@@ -45,7 +45,7 @@ test "a paused listing is offered nothing, and has no share" {
 }
 
 test "a listing stops at its maximum, and what nobody can take stays free" {
-  best = Listing { ..single(99), limits: Limits { max_offer: 4 } }
+  best = Listing { ..single(99), settings: Settings { max_offer: 4 } }
   expect offers_after([best, single(0)], 50) == [settled(4), settled(46)]
   expect offers_after([best, best], 50) == [settled(4), settled(4)]
 }

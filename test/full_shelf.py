@@ -37,7 +37,7 @@ analyze listing_part
 """
 
 # Every storefront confirms 0, and every listing gets both settings. Listing 1 has the largest.
-SET_LIMITS = """
+GIVE_SETTINGS = """
 update listing set held = 0, last_displayed = 0, confirmed_at = now(),
   max_offer = case when id = 1 then 1000000 else 2 + id * 7919 % 3000 end,
   top_up_at = case when id = 1 then 999999 else id * 7919 % 3000 / 4 end
@@ -112,7 +112,7 @@ with running() as server:
     timed(SELLER, "PATCH", last, {"storefront_id": shop, "code": "X" * 100})
 
     # All of the listings top up at once.
-    run_sql(SET_LIMITS)
+    run_sql(GIVE_SETTINGS)
     timed(SELLER, "POST", f"/items/{BOX}/receipts", {"pieces": 1_000_000_000})
     start = time.monotonic()
     wait_until(lambda: server.call(token, "GET", "/listings/1")["offer"]["offered"] > 1)

@@ -245,7 +245,7 @@ fn Market.set_paused(edit self, at: Int, is_paused: Bool) {
 }
 
 // Gives one listing a new max_offer and top_up_at, either of which may be null.
-fn Market.change_limits(edit self) {
+fn Market.change_settings(edit self) {
   (at, low, gap) = (@rng.below(@pages.size), @rng.below(5), @rng.below(10) + 1)
   edit page = @pages[at]
   page.max_offer = if @rng.below(4) == 0 { none } else { low + gap }
@@ -421,7 +421,7 @@ test "slow storefronts are as safe while the seller keeps changing max_offer and
     var played = open(seed)
     for _ in 0..6 {
       for _ in 0..7 {
-        played.change_limits()
+        played.change_settings()
         for _ in 0..10 { played.step() }
       }
 

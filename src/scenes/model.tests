@@ -115,8 +115,8 @@ fn Model.step(edit self) {
     11..=13 => @record(item, pieces)
     14 => @record(item, -min(pieces, @on_hand[item]))
     15 => @pause(at, @rng.below(4) == 0)
-    16..=17 => @set_limits(at, "max_offer", if @rng.below(5) == 0 { none } else { pieces })
-    else => @set_limits(at, "top_up_at", if @rng.below(5) == 0 { none } else { @rng.below(6) })
+    16..=17 => @change_setting(at, "max_offer", if @rng.below(5) == 0 { none } else { pieces })
+    else => @change_setting(at, "top_up_at", if @rng.below(5) == 0 { none } else { @rng.below(6) })
   }
 
   if @rng.below(4) == 0 { @place(at, @rng.below(2), "L{@rng.below(5)}") }
@@ -187,7 +187,7 @@ fn Model.pause(edit self, at: Int, is_paused: Bool) {
   if is_paused { @listings[at].offered = 0 }
 }
 
-fn Model.set_limits(edit self, at: Int, name: Str, value: Int?) {
+fn Model.change_setting(edit self, at: Int, name: Str, value: Int?) {
   var changed = @listings[at]
   if name == "max_offer" { changed.max_offer = value } else { changed.top_up_at = value }
   reply = scene.change(at + 1, "\"{name}\":{json.encode(value)}")
