@@ -15,6 +15,7 @@ import ./fields { Code, Name, Paging }
 import ./offers { Offer }
 import ./pieces { Pieces }
 import ./settings { Settings }
+import ./top_ups
 
 pub fn add_routes(edit router: http.Router<Text>) {
   router.change("POST /listings", add_listing)
@@ -174,8 +175,8 @@ fn change_listing(seller: Seller, edit tx: Tx, id: Int, patch: http.Patch<Editab
 
   settings = after.settings.value
   offered = if after.is_paused { offer.paused().offered } else { offer.within(settings).offered }
-  top_up_goes_on = before.settings.value.is_topping_up(offer.offered, is_mid_top_up)
-    and settings.lets_top_up_go_on(offered)
+  phase = top_ups.phase(before.settings.value, offer.offered, is_mid_top_up)
+  top_up_goes_on = phase.goes_on_after_change(offered, settings)
   tx.must_change("""
     update {listings}
     set storefront_id = {after.storefront_id}, code = {after.code}, title = {after.title},

@@ -10,7 +10,8 @@
 // 3. A loss cuts the offers at once: division.after_loss, and offers_fit_the_stock.
 // 4. No offer is above its maximum: the claims of offers.revise and Offer.within, and
 //    offer_is_within_its_maximum.
-// 5. Raises wait for a top-up: the claims of offers.revise, and raised_only_in_a_top_up.
+// 5. Raises wait for a top-up: top_ups.stet, the claims of offers.revise, and
+//    raised_only_in_a_top_up.
 // 6. Stock that's wanted isn't idle: the claims of offers.revise, and tests that a division
 //    follows each change.
 // 7. Offers follow changes under any clock: package.stet's limit on Clock.now,

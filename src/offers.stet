@@ -7,6 +7,7 @@ import ./levels { Demand }
 import ./pieces { Contents, ItemId, Stock }
 import ./settings { Settings }
 import ./shares
+import ./top_ups
 
 // All in units of the listing.
 // - `offered` is what the storefront should display.
@@ -80,7 +81,7 @@ pub data Listing {
   is_mid_top_up: Bool = false,
 }
 
-fn Listing.is_topping_up(self) -> Bool { @settings.is_topping_up(@offer.offered, @is_mid_top_up) }
+fn Listing.phase(self) -> top_ups.Phase { top_ups.phase(@settings, @offer.offered, @is_mid_top_up) }
 
 // The listing stops here as stock is divided.
 fn Listing.most(self) -> Int {
@@ -94,7 +95,7 @@ fn Listing.most(self) -> Int {
     }
 
   if @is_paused { return 0 }
-  if @settings.top_up_at is none or @is_topping_up() { return @settings.most() }
+  if @phase().allows_raises() { return @settings.most() }
   min(@offer.offered, @settings.most())
 }
 
@@ -253,7 +254,7 @@ pub fn revise(listings: [Listing], available: Stock) -> List<Listing> {
 
     free.set_aside(listing.contents, raised_by)
     unoffered.set_aside(listing.contents, offer.offered)
-    is_mid_top_up = listing.is_topping_up() and offer.offered < fair[at]
+    is_mid_top_up = listing.phase().goes_on_after_division(offer.offered, fair[at])
     revised.push(Listing { ..listing, offer, is_mid_top_up })
   }
 
