@@ -144,6 +144,7 @@ fn add_parts(edit tx: Tx, turn: Turn, listing_id: Int, contents: Contents) {
 
 // ## Changing
 
+// What the seller may change by a PATCH.
 data Editable is Json, Row {
   storefront_id: Int,
   code: Code,
@@ -152,47 +153,77 @@ data Editable is Json, Row {
   settings: Flat<Settings>,
 }
 
-data Saved is Row { editable: Editable, offer: Offer, is_mid_top_up: Bool }
+// All of a listing's row that such a change can affect.
+data Saved is Row {
+  id: Int,
+  editable: Editable,
+  offer: Offer,
+  is_mid_top_up: Bool,
+  last_displayed: Int?,
+  confirmed_at: Moment?,
+}
 
 fn change_listing(seller: Seller, edit tx: Tx, id: Int, patch: http.Patch<Editable>) -> Listing {
   turn = access.take_turn(edit tx)
   listings = access.all_listings(turn)
-  Saved { editable: before, offer, is_mid_top_up } =
-    error.found(tx.one<Saved>("select * from {listings} where id = {id}"))
-  after = patch.applied_to(before)
-  is_move = after.storefront_id != before.storefront_id
-  if is_move { check_storefront(edit tx, seller, after.storefront_id) }
-  if is_move or after.code != before.code {
-    holder = tx.one<Int>(
-      "select id from {listings} where storefront_id = {after.storefront_id} and code = {after.code}"
-    )
+  saved = error.found(tx.one<Saved>("select * from {listings} where id = {id}"))
+  wanted = patch.applied_to(saved.editable)
+  check_storefront_and_code(edit tx, seller, turn, saved, wanted)
+
+  tx.save(listings, saved, saved.changed_to(wanted))
+  if saved.is_resumed_by(wanted) { check_quota(edit tx, turn) }
+  if saved.needs_division_for(wanted) { division.request(edit tx, turn) }
+  show_listing(http.caller_of_staff(seller), edit tx, id)
+}
+
+fn check_storefront_and_code(
+  edit tx: Tx,
+  seller: Seller,
+  turn: Turn,
+  saved: Saved,
+  wanted: Editable,
+) {
+  is_move = saved.is_moved_by(wanted)
+  if is_move { check_storefront(edit tx, seller, wanted.storefront_id) }
+  if is_move or wanted.code != saved.editable.code {
+    holder = tx.one<Int>("""
+      select id from {access.all_listings(turn)}
+      where storefront_id = {wanted.storefront_id} and code = {wanted.code}
+      """)
     if holder is not none { fail code_taken() }
   }
 
   // The old storefront may be selling whatever is held, and after a move it couldn't confirm a
   // lower number or report those sales.
-  if is_move and offer.held > 0 { fail still_on_sale() }
-
-  settings = after.settings.value
-  offered = if after.is_paused { offer.paused().offered } else { offer.within(settings).offered }
-  phase = top_ups.phase(before.settings.value, offer.offered, is_mid_top_up)
-  top_up_goes_on = phase.goes_on_after_change(offered, settings)
-  tx.must_change("""
-    update {listings}
-    set storefront_id = {after.storefront_id}, code = {after.code}, title = {after.title},
-      is_paused = {after.is_paused}, max_offer = {settings.max_offer}, top_up_at = {settings.top_up_at},
-      offered = {offered}, is_mid_top_up = {top_up_goes_on},
-      last_displayed = case when {is_move} then null else last_displayed end,
-      confirmed_at = case when {is_move} then null else confirmed_at end
-    where id = {id}
-    """)
-  if before.is_paused and not after.is_paused { check_quota(edit tx, turn) }
-  if after.is_paused != before.is_paused or settings != before.settings.value {
-    division.request(edit tx, turn)
-  }
-
-  show_listing(http.caller_of_staff(seller), edit tx, id)
+  if is_move and saved.offer.held > 0 { fail still_on_sale() }
 }
+
+// A cut is made at once. Only a division raises an offer.
+fn Saved.changed_to(self, wanted: Editable) -> Saved {
+  settings = wanted.settings.value
+  offer = if wanted.is_paused { @offer.paused() } else { @offer.within(settings) }
+  phase = top_ups.phase(@editable.settings.value, @offer.offered, @is_mid_top_up)
+  is_mid_top_up = phase.goes_on_after_change(offer.offered, settings)
+  changed = Saved { ..self, editable: wanted, offer, is_mid_top_up }
+  if not @is_moved_by(wanted) { return changed }
+
+  // The last confirmation was the old storefront's.
+  Saved { ..changed, last_displayed: none, confirmed_at: none }
+}
+
+fn Saved.is_moved_by(self, wanted: Editable) -> Bool {
+  wanted.storefront_id != @editable.storefront_id
+}
+
+fn Saved.is_resumed_by(self, wanted: Editable) -> Bool {
+  @editable.is_paused and not wanted.is_paused
+}
+
+fn Saved.needs_division_for(self, wanted: Editable) -> Bool {
+  wanted.is_paused != @editable.is_paused or wanted.settings.value != @editable.settings.value
+}
+
+// ## Replacing the contents
 
 data NewContents is Json { contents: Contents }
 
