@@ -6,8 +6,8 @@ import ./pieces { Contents, ItemId, Stock }
 pub type Status = open | shipped | canceled
 pub Status is Json, Row
 
-// `pieces` is for the whole order, and not for one unit.
-pub data Order { status: Status, pieces: Stock }
+// As much of an order as these rules need. `pieces` is for the whole order, and not for one unit.
+pub data PlacedOrder { status: Status, pieces: Stock }
 
 // What's on the shelf, and what open orders need.
 pub data Counts { on_hand: Stock, ordered: Stock }
@@ -34,7 +34,7 @@ pub fn Counts.unfillable(self, contents: Contents, quantity: Size) -> Size {
 }
 
 // `contents` is the listing's, as it is now.
-pub fn Counts.place(edit self, contents: Contents, quantity: Size) -> Order {
+pub fn Counts.place(edit self, contents: Contents, quantity: Size) -> PlacedOrder {
   claim result.status == :open and identical(@on_hand, old @on_hand)
   claim every item: ItemId {
     result.pieces.count(item) == quantity * (contents.get(item) else 0)
@@ -47,11 +47,11 @@ pub fn Counts.place(edit self, contents: Contents, quantity: Size) -> Order {
   var pieces = Stock { counts: Map() }
   for item, in_one_unit in contents { pieces.counts[item] = quantity * in_one_unit }
   @ordered.add(pieces)
-  Order { status: :open, pieces }
+  PlacedOrder { status: :open, pieces }
 }
 
 // An order is closed once. Closing it again in the same way changes nothing, so a retry is safe.
-pub fn Counts.cancel(edit self, edit order: Order) {
+pub fn Counts.cancel(edit self, edit order: PlacedOrder) {
   claim fails == (old order.status == :shipped)
   claim order.status == if fails { old order.status } else { :canceled }
   claim identical(order.pieces, old order.pieces) and identical(@on_hand, old @on_hand)
@@ -71,7 +71,7 @@ pub fn Counts.cancel(edit self, edit order: Order) {
   order.status = :canceled
 }
 
-pub fn Counts.ship(edit self, edit order: Order) {
+pub fn Counts.ship(edit self, edit order: PlacedOrder) {
   claim succeeds == match old order.status {
     :open => every item, pieces in order.pieces.counts { pieces <= (old @on_hand).count(item) }
     :shipped => true

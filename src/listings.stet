@@ -13,7 +13,7 @@ import ./access { Caller, Listings, Seller, Storefront, Turn }
 import ./division
 import ./fields { Code, Name, Paging }
 import ./offers { Offer }
-import ./pieces { Pieces }
+import ./pieces { Part }
 import ./settings { Settings }
 import ./top_ups
 
@@ -26,10 +26,8 @@ pub fn add_routes(edit router: http.Router<Text>) {
   router.change("POST /listings/:id/confirmations", confirm)
 }
 
-// One unit of a listing has `pieces` of this item.
-data Part is Json, Row { item_id: Int, pieces: Pieces }
-
-type Contents = List<Part>
+// A listing's contents, as a request gives them.
+type PartList = List<Part>
   where 1 <= it.size <= 20 and Set.of(it.map(part => part.item_id)).size == it.size,
     "must have 1 to 20 items, each named once"
 
@@ -109,7 +107,7 @@ data NewListing is Json {
   storefront_id: Int,
   code: Code,
   title: Name,
-  contents: Contents,
+  contents: PartList,
   settings: Flat<Settings>,
 }
 
@@ -132,7 +130,7 @@ fn add_listing(seller: Seller, edit tx: Tx, new: NewListing) -> Created<Listing>
 
 data ListingPart is Row { listing_id: Int, part: Part }
 
-fn add_parts(edit tx: Tx, turn: Turn, listing_id: Int, contents: Contents) {
+fn add_parts(edit tx: Tx, turn: Turn, listing_id: Int, contents: PartList) {
   item_ids = contents.map(part => part.item_id)
   known = tx.all<Int>("select id from {access.stock(turn)} where id = any({item_ids})")
   if item_ids.first_where(id => not known.has(id)) is some(id) {
@@ -225,7 +223,7 @@ fn Saved.needs_division_for(self, wanted: Editable) -> Bool {
 
 // ## Replacing the contents
 
-data NewContents is Json { contents: Contents }
+data NewContents is Json { contents: PartList }
 
 // While any units may be on sale, the pieces that are held for them have to stay the same.
 fn replace_contents(seller: Seller, edit tx: Tx, id: Int, new: NewContents) -> Listing {

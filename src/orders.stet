@@ -13,7 +13,7 @@ import ./counts { Counts, Status }
 import ./division
 import ./fields { Code, Paging }
 import ./offers { Offer }
-import ./pieces { ItemId, Pieces, Stock }
+import ./pieces { ItemId, Part, Stock }
 
 pub fn add_routes(edit router: http.Router<Text>) {
   // An order's reference does the job of an idempotency key, and never expires.
@@ -29,8 +29,8 @@ pub fn add_routes(edit router: http.Router<Text>) {
 
 // ## Reading
 
-// `pieces` is for the whole order, and not for one unit.
-data Part is Json, Row { item_id: ItemId, pieces: Int }
+// The pieces of one item in a whole order.
+data ItemTotal is Json, Row { item_id: ItemId, pieces: Int }
 
 // `oversold` is the units that weren't held for its listing, and `unfillable` is those that the
 // available stock couldn't make. That's none if an older build recorded the order.
@@ -43,7 +43,7 @@ data Order is Row {
   oversold: Int,
   unfillable: Int?,
   status: Status,
-  pieces: json.AsText<List<Part>>,
+  pieces: json.AsText<List<ItemTotal>>,
   reported_at: Moment,
 }
 
@@ -107,7 +107,6 @@ fn save_counts(edit tx: Tx, turn: Turn, changed: Counts) {
 
 type Quantity = Int where 1 <= it <= 100_000
 data NewOrder is Json { reference: Code, listing_id: Int, quantity: Quantity }
-data UnitPart is Row { item_id: ItemId, pieces: Pieces }
 data OrderPart is Row { order_id: Int, item_id: ItemId, pieces: Int }
 
 fn report_order(storefront: Storefront, edit tx: Tx, new: NewOrder) -> http.Response {
@@ -128,12 +127,12 @@ fn report_order(storefront: Storefront, edit tx: Tx, new: NewOrder) -> http.Resp
     "update {listings} set offered = {after.offered}, held = {after.held} where id = {new.listing_id}"
   )
 
-  parts = tx.all<UnitPart>(
+  parts = tx.all<Part>(
     "select item_id, pieces from {access.all_parts(turn)} where listing_id = {new.listing_id}"
   )
   contents = Map.of(parts, part => (part.item_id, part.pieces))
-  var stock = load_counts(edit tx, turn, contents.keys())
-  unfillable = stock.unfillable(contents, new.quantity)
+  var counts = load_counts(edit tx, turn, contents.keys())
+  unfillable = counts.unfillable(contents, new.quantity)
   id = row.required(tx.execute_one<Int>("""
     insert into {access.all_orders(turn)}
       (storefront_id, reference, listing_id, quantity, oversold, unfillable)
@@ -142,8 +141,8 @@ fn report_order(storefront: Storefront, edit tx: Tx, new: NewOrder) -> http.Resp
       {oversold}, {unfillable})
     returning id
     """))
-  placed = stock.place(contents, new.quantity)
-  save_counts(edit tx, turn, stock)
+  placed = counts.place(contents, new.quantity)
+  save_counts(edit tx, turn, counts)
   _ = tx.insert_all(
     access.all_order_parts(turn),
     placed.pieces.counts.map((item_id, count) => OrderPart {
@@ -200,20 +199,20 @@ fn close(
   caller: Caller,
   edit tx: Tx,
   id: Int,
-  rule: fn(edit Counts, edit counts.Order) fails counts.Refusal,
+  rule: fn(edit Counts, edit counts.PlacedOrder) fails counts.Refusal,
 ) -> Order {
   turn = access.take_turn(edit tx)
   before = show_order(caller, edit tx, id)
-  var order = counts.Order {
+  var order = counts.PlacedOrder {
     status: before.status,
-    pieces: Stock { counts: Map.of(before.pieces.value, part => (part.item_id, part.pieces)) },
+    pieces: Stock { counts: Map.of(before.pieces.value, total => (total.item_id, total.pieces)) },
   }
 
-  var stock = load_counts(edit tx, turn, order.pieces.counts.keys())
-  rule(edit stock, edit order) catch refusal { fail conflict_for(refusal) }
+  var counts = load_counts(edit tx, turn, order.pieces.counts.keys())
+  rule(edit counts, edit order) catch refusal { fail conflict_for(refusal) }
   if order.status == before.status { return before }
 
-  save_counts(edit tx, turn, stock)
+  save_counts(edit tx, turn, counts)
   tx.must_change("update {access.all_orders(turn)} set status = {order.status} where id = {id}")
 
   // Shipped pieces were already out of the available stock, so no offer changes.

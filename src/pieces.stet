@@ -1,7 +1,12 @@
 // Breaks a listing's units down into pieces of items.
+import json { Json }
+import sql { Row }
 
 pub type ItemId = Int
 pub type Pieces = Int where 1 <= it <= 1_000
+
+// One unit of a listing has `pieces` of this item.
+pub data Part is Json, Row { item_id: ItemId, pieces: Pieces }
 
 // The pieces of each item in one unit of a listing.
 pub type Contents = Map<ItemId, Pieces>
