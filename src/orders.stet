@@ -9,11 +9,11 @@ import server/row
 import server/row_ids { Id }
 import server/verbs { Verbs }
 import ./access { Caller, Orders, SalesDesk, Storefront, Turn, Warehouse }
-import ./counts { Counts, Status }
+import ./counts { Counts, PlacedOrder, Refusal, Status }
 import ./division
 import ./fields { Code, Paging }
 import ./offers { Offer }
-import ./pieces { ItemId, Part, Stock }
+import ./pieces { Contents, ItemId, Part, Stock }
 
 pub fn add_routes(edit router: http.Router<Text>) {
   // An order's reference does the job of an idempotency key, and never expires.
@@ -107,54 +107,22 @@ fn save_counts(edit tx: Tx, turn: Turn, changed: Counts) {
 
 type Quantity = Int where 1 <= it <= 100_000
 data NewOrder is Json { reference: Code, listing_id: Int, quantity: Quantity }
-data OrderPart is Row { order_id: Int, item_id: ItemId, pieces: Int }
 
 fn report_order(storefront: Storefront, edit tx: Tx, new: NewOrder) -> http.Response {
   turn = access.take_turn(edit tx)
-  reported = with_pieces(access.visible_orders(storefront.caller))
-  if tx.one<Order>("select * from {reported} where reference = {new.reference}") is some(earlier) {
-    if earlier.listing_id != new.listing_id or earlier.quantity != new.quantity {
-      fail error.conflict("A different order has that reference.", code: "reference_taken")
-    }
-
-    return http.json(200, json.encode(earlier))
+  if earlier_report(storefront, edit tx, new) is some(order) {
+    return http.json(200, json.encode(order))
   }
 
-  listings = access.own_listings(storefront, turn)
-  offer = error.found(tx.one<Offer>("select * from {listings} where id = {new.listing_id}"))
-  (after, oversold) = offer.sold(new.quantity)
-  tx.must_change(
-    "update {listings} set offered = {after.offered}, held = {after.held} where id = {new.listing_id}"
-  )
-
-  parts = tx.all<Part>(
-    "select item_id, pieces from {access.all_parts(turn)} where listing_id = {new.listing_id}"
-  )
-  contents = Map.of(parts, part => (part.item_id, part.pieces))
-  var counts = load_counts(edit tx, turn, contents.keys())
-  unfillable = counts.unfillable(contents, new.quantity)
-  id = row.required(tx.execute_one<Int>("""
-    insert into {access.all_orders(turn)}
-      (storefront_id, reference, listing_id, quantity, oversold, unfillable)
-    values (
-      {access.account_id(storefront.caller)}, {new.reference}, {new.listing_id}, {new.quantity},
-      {oversold}, {unfillable})
-    returning id
-    """))
-  placed = counts.place(contents, new.quantity)
-  save_counts(edit tx, turn, counts)
-  _ = tx.insert_all(
-    access.all_order_parts(turn),
-    placed.pieces.counts.map((item_id, count) => OrderPart {
-      order_id: id,
-      item_id,
-      pieces: count,
-    }),
-  )
+  (oversold, is_within_offer) = take_from_offer(storefront, edit tx, turn, new)
+  contents = load_contents(edit tx, turn, new.listing_id)
+  (placed, unfillable) = set_pieces_aside(edit tx, turn, contents, new.quantity)
+  id = insert_order(storefront, edit tx, turn, new, oversold, unfillable)
+  insert_pieces(edit tx, turn, id, placed)
 
   // An order within its offer takes the same pieces from the offers as from the stock, so they
   // still fit.
-  if new.quantity <= offer.offered {
+  if is_within_offer {
     division.request(edit tx, turn)
   } else {
     division.after_loss(edit tx, turn, contents.keys())
@@ -163,11 +131,83 @@ fn report_order(storefront: Storefront, edit tx: Tx, new: NewOrder) -> http.Resp
   http.json(201, json.encode(show_order(storefront.caller, edit tx, id)))
 }
 
+// Returns the order if it has been reported before, and fails if another has its reference.
+fn earlier_report(storefront: Storefront, edit tx: Tx, new: NewOrder) -> Order? {
+  reported = with_pieces(access.visible_orders(storefront.caller))
+  earlier = try tx.one<Order>("select * from {reported} where reference = {new.reference}")
+  if earlier.listing_id != new.listing_id or earlier.quantity != new.quantity {
+    fail error.conflict("A different order has that reference.", code: "reference_taken")
+  }
+
+  earlier
+}
+
+// Returns the units that were oversold, and whether the whole order was on offer.
+fn take_from_offer(storefront: Storefront, edit tx: Tx, turn: Turn, new: NewOrder) -> (Size, Bool) {
+  listings = access.own_listings(storefront, turn)
+  before = error.found(tx.one<Offer>("select * from {listings} where id = {new.listing_id}"))
+  (after, oversold) = before.sold(new.quantity)
+  tx.must_change(
+    "update {listings} set offered = {after.offered}, held = {after.held} where id = {new.listing_id}"
+  )
+  (oversold, new.quantity <= before.offered)
+}
+
+fn load_contents(edit tx: Tx, turn: Turn, listing_id: Int) -> Contents {
+  parts = tx.all<Part>(
+    "select item_id, pieces from {access.all_parts(turn)} where listing_id = {listing_id}"
+  )
+  Map.of(parts, part => (part.item_id, part.pieces))
+}
+
+// Also returns the units that are unfillable.
+fn set_pieces_aside(
+  edit tx: Tx,
+  turn: Turn,
+  contents: Contents,
+  quantity: Size,
+) -> (PlacedOrder, Size) {
+  var counts = load_counts(edit tx, turn, contents.keys())
+  unfillable = counts.unfillable(contents, quantity)
+  placed = counts.place(contents, quantity)
+  save_counts(edit tx, turn, counts)
+  (placed, unfillable)
+}
+
+// Returns its id.
+fn insert_order(
+  storefront: Storefront,
+  edit tx: Tx,
+  turn: Turn,
+  new: NewOrder,
+  oversold: Size,
+  unfillable: Size,
+) -> Int {
+  row.required(tx.execute_one<Int>("""
+    insert into {access.all_orders(turn)}
+      (storefront_id, reference, listing_id, quantity, oversold, unfillable)
+    values (
+      {access.account_id(storefront.caller)}, {new.reference}, {new.listing_id}, {new.quantity},
+      {oversold}, {unfillable})
+    returning id
+    """))
+}
+
+data OrderPart is Row { order_id: Int, item_id: ItemId, pieces: Int }
+
+fn insert_pieces(edit tx: Tx, turn: Turn, order_id: Int, placed: PlacedOrder) {
+  rows = placed.pieces.counts.map((item_id, pieces) => OrderPart { order_id, item_id, pieces })
+  _ = tx.insert_all(access.all_order_parts(turn), rows)
+}
+
 // ## Closing
 
 data NoFields is Json {}
 
 // Any body but an empty object gets a 400, since it may be asking for part of the order.
+//
+// A handler takes its body twice for this. No body at all is fine too, but that isn't JSON, so the
+// bytes show whether there is one. If so, reading `fields` refuses it as any other route would.
 fn check_whole_order(body: http.Body, fields: http.Later<NoFields>) {
   if not body.bytes.is_empty() { _ = fields.read() }
 }
@@ -199,11 +239,11 @@ fn close(
   caller: Caller,
   edit tx: Tx,
   id: Int,
-  rule: fn(edit Counts, edit counts.PlacedOrder) fails counts.Refusal,
+  rule: fn(edit Counts, edit PlacedOrder) fails Refusal,
 ) -> Order {
   turn = access.take_turn(edit tx)
   before = show_order(caller, edit tx, id)
-  var order = counts.PlacedOrder {
+  var order = PlacedOrder {
     status: before.status,
     pieces: Stock { counts: Map.of(before.pieces.value, total => (total.item_id, total.pieces)) },
   }
@@ -220,7 +260,7 @@ fn close(
   Order { ..before, status: order.status }
 }
 
-fn conflict_for(refusal: counts.Refusal) -> error.Error {
+fn conflict_for(refusal: Refusal) -> error.Error {
   match refusal {
     :already_shipped =>
       error.conflict("It has been shipped. Record a return as a receipt.", code: "already_shipped")
