@@ -5,14 +5,12 @@ import server/db { Tx }
 import server/http
 import server/verbs { Verbs }
 import ./access { Seller }
-import ./division { Shelf }
 import ./levels
 import ./pieces { ItemId }
+import ./shelf { Shelf }
 
 pub fn add_routes(edit router: http.Router<Text>) {
-  router.with(division.route_options, group => {
-    group.query("GET /bottlenecks", show_bottlenecks)
-  })
+  router.with(shelf.route_options, group => { group.query("GET /bottlenecks", show_bottlenecks) })
 }
 
 // `used_by` counts the listings that contain the item, and `limited` has the ids of those that it
@@ -58,7 +56,7 @@ data Report is Json { items: List<Entry> }
 
 fn show_bottlenecks(seller: Seller, edit tx: Tx) -> Report {
   survey = access.survey_for(seller)
-  shelf = division.load(edit tx, survey)
+  shelf = shelf.load(edit tx, survey)
   bottlenecks = ranked(shelf)
 
   ids = bottlenecks.map(item => item.item_id)

@@ -3,24 +3,16 @@
 // A division reads the whole shelf, so most changes only ask for one, and a job then makes it for
 // all of them together. Until then the old offers still fit. A change that leaves too little stock
 // for them doesn't wait for the job.
-import sql { Row }
 import tasks
 import server/db { Tx }
-import server/http
 import server/jobs_sql
-import ./access { Survey, Turn }
-import ./offers { Listing, Offer }
-import ./pieces { ItemId, Pieces, Stock }
-import ./settings { Settings }
-
-const recent_sales_period = 14 * 24h
+import ./access { Turn }
+import ./offers { Listing }
+import ./pieces { ItemId }
+import ./shelf { Shelf }
 
 // Without a pause, divisions of a large and busy shelf would hold its lock nearly all the time.
 const gathering_time = 500ms
-
-// For a route that may read and divide the whole shelf. At the largest size that takes over 100 ms,
-// which is too near the usual limit.
-pub const route_options = http.Options { cpu: 5s }
 
 // Sales stop being recent even when nothing else changes.
 pub fn request_hourly() {
@@ -77,7 +69,7 @@ pub fn after_loss(edit tx: Tx, turn: Turn, item_ids: [ItemId]) {
 }
 
 fn divide(edit tx: Tx, turn: Turn) {
-  Shelf { listings, available } = load(edit tx, turn.survey())
+  Shelf { listings, available } = shelf.load(edit tx, turn.survey())
   var changed = List<Listing>()
   for at, listing in offers.revise(listings, available) {
     before = listings[at]
@@ -87,53 +79,6 @@ fn divide(edit tx: Tx, turn: Turn) {
   }
 
   save_offers(edit tx, turn, changed)
-}
-
-// `listings` is in order of id, so the oldest wins a tie.
-pub data Shelf { listings: List<Listing>, available: Stock }
-
-data ListingRow is Row {
-  id: Int,
-  is_paused: Bool,
-  sales: Size,
-  offer: Offer,
-  settings: Settings,
-  is_mid_top_up: Bool,
-  item_ids: List<ItemId>,
-  pieces: List<Pieces>,
-}
-
-data Available is Row { id: ItemId, pieces: Int }
-
-pub fn load(edit tx: Tx, survey: Survey) -> Shelf {
-  rows = tx.all<ListingRow>("""
-    select listing.id, is_paused, offered, held, revision, max_offer, top_up_at, is_mid_top_up,
-      item_ids, pieces, coalesce(sales, 0) as sales
-    from {survey.listings_in_play()}
-      join (
-        select listing_id, array_agg(item_id) as item_ids, array_agg(pieces) as pieces
-        from {survey.parts()} group by listing_id) contents on contents.listing_id = listing.id
-      left join (
-        select listing_id, sum(quantity)::bigint as sales from {survey.orders()}
-        where status <> 'canceled' and reported_at > now() - {recent_sales_period}
-        group by listing_id) recent on recent.listing_id = listing.id
-    order by listing.id
-    """)
-  available = tx.all<Available>("select id, on_hand - ordered as pieces from {survey.items()}")
-
-  listings = rows.map(row => Listing {
-    id: row.id,
-    contents: Map.of_pairs(
-      List.filled_by(row.pieces.size, at => (row.item_ids[at], row.pieces[at]))
-    ),
-    sales: row.sales,
-    is_paused: row.is_paused,
-    offer: row.offer,
-    settings: row.settings,
-    is_mid_top_up: row.is_mid_top_up,
-  })
-
-  Shelf { listings, available: Stock { counts: Map.of(available, item => (item.id, item.pieces)) } }
 }
 
 fn save_offers(edit tx: Tx, turn: Turn, changed: [Listing]) {

@@ -16,7 +16,7 @@ test "each offer is saved to its own listing, whatever their order"
       contents: Map(),
       sales: 0,
       is_paused: false,
-      offer: Offer { offered: id * 10, held: id * 10, revision: 1 },
+      offer: offers.Offer { offered: id * 10, held: id * 10, revision: 1 },
     })
 
     // This calls the server's own code, and a `with` in a helper wouldn't apply to that.

@@ -9,13 +9,14 @@ import server/verbs { Verbs }
 import ./access { Items, Seller, Warehouse }
 import ./division
 import ./fields { Code, Name, Paging }
+import ./shelf
 
 pub fn add_routes(edit router: http.Router<Text>) {
   router.change("POST /items", add_item)
   router.read("GET /items", list_items)
   router.query("GET /items/:id", show_item)
   router.change("POST /items/:id/receipts", record_receipt)
-  router.with(division.route_options, group => {
+  router.with(shelf.route_options, group => {
     group.change("POST /items/:id/breakage", record_breakage)
   })
 

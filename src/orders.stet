@@ -14,10 +14,11 @@ import ./division
 import ./fields { Code, Paging }
 import ./offers { Offer }
 import ./pieces { Contents, ItemId, Part, Stock }
+import ./shelf
 
 pub fn add_routes(edit router: http.Router<Text>) {
   // An order's reference does the job of an idempotency key, and never expires.
-  router.with(division.route_options, group => {
+  router.with(shelf.route_options, group => {
     group.change("POST /orders", report_order, key: :ignored)
   })
 
