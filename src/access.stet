@@ -192,18 +192,19 @@ pub fn all_order_parts(_: Turn) -> sql.Writable<OrderParts, sql.Everyone> { Orde
 // ## Dividing the stock
 
 // Has one row, which says when the next division is due.
-pub type Division {}
-Division is tables.Shared { name = "division" }
+pub type Schedule {}
+Schedule is tables.Shared { name = "division" }
 
-pub fn division(_: Turn) -> sql.Writable<Division, sql.Everyone> { Division.rows() }
+pub fn schedule(_: Turn) -> sql.Writable<Schedule, sql.Everyone> { Schedule.rows() }
 
-// The row, if it isn't due within that time. The job isn't at work on it, so this needs no Turn.
-pub fn distant_division(time: Duration) -> sql.Writable<Division, sql.Everyone> {
-  Division.rows().where("due_at > clock_timestamp() + {time}")
+// The row, but only if the next division is more than `time` away, so that one which a wrong clock
+// has put off can be brought forward. No division is under way then, so this needs no Turn.
+pub fn schedule_beyond(time: Duration) -> sql.Writable<Schedule, sql.Everyone> {
+  Schedule.rows().where("due_at > clock_timestamp() + {time}")
 }
 
-pub fn division_times() -> jobs_sql.Times<Division, tables.Nobody> {
-  jobs_sql.times(Division.whole(), "due_at", key: "id")
+pub fn schedule_times() -> jobs_sql.Times<Schedule, tables.Nobody> {
+  jobs_sql.times(Schedule.whole(), "due_at", key: "id")
 }
 
 // The right to read every storefront's rows, as a division does.

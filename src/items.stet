@@ -7,8 +7,8 @@ import server/http { Created }
 import server/row_ids { Id }
 import server/verbs { Verbs }
 import ./access { Items, Seller, Warehouse }
-import ./division
 import ./fields { Code, Name, Paging }
+import ./schedule
 import ./shelf
 
 pub fn add_routes(edit router: http.Router<Text>) {
@@ -107,8 +107,8 @@ fn record(staff: Warehouse, edit tx: Tx, id: Int, kind: Kind, new: NewMovement) 
     """)
 
   match kind {
-    :receipt => division.request(edit tx, turn)
-    :breakage => division.after_loss(edit tx, turn, [id])
+    :receipt => schedule.request_division(edit tx, turn)
+    :breakage => schedule.after_loss(edit tx, turn, [id])
   }
 
   show_item(staff, edit tx, id)

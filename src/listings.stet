@@ -10,10 +10,10 @@ import server/row
 import server/row_ids { Id }
 import server/verbs { Verbs }
 import ./access { Caller, Listings, Seller, Storefront, Turn }
-import ./division
 import ./fields { Code, Name, Paging }
 import ./offers { Offer }
 import ./pieces { Part }
+import ./schedule
 import ./settings { Settings }
 import ./top_ups
 
@@ -124,7 +124,7 @@ fn add_listing(seller: Seller, edit tx: Tx, new: NewListing) -> Created<Listing>
   id = added else fail code_taken()
   check_quota(edit tx, turn)
   add_parts(edit tx, turn, id, new.contents)
-  division.request(edit tx, turn)
+  schedule.request_division(edit tx, turn)
   Created(show_listing(http.caller_of_staff(seller), edit tx, id))
 }
 
@@ -170,7 +170,7 @@ fn change_listing(seller: Seller, edit tx: Tx, id: Int, patch: http.Patch<Editab
 
   tx.save(listings, saved, saved.changed_to(wanted))
   if saved.is_resumed_by(wanted) { check_quota(edit tx, turn) }
-  if saved.needs_division_for(wanted) { division.request(edit tx, turn) }
+  if saved.needs_division_for(wanted) { schedule.request_division(edit tx, turn) }
   show_listing(http.caller_of_staff(seller), edit tx, id)
 }
 
@@ -233,7 +233,7 @@ fn replace_contents(seller: Seller, edit tx: Tx, id: Int, new: NewContents) -> L
 
   tx.execute("delete from {access.all_parts(turn)} where listing_id = {id}")
   add_parts(edit tx, turn, id, new.contents)
-  division.request(edit tx, turn)
+  schedule.request_division(edit tx, turn)
   show_listing(http.caller_of_staff(seller), edit tx, id)
 }
 
@@ -263,6 +263,6 @@ fn confirm(storefront: Storefront, edit tx: Tx, id: Int, sent: Confirmation) -> 
     set held = {after.held}, last_displayed = {sent.displayed}, confirmed_at = now()
     where id = {id}
     """)
-  if after.held < before.held { division.request(edit tx, turn) }
+  if after.held < before.held { schedule.request_division(edit tx, turn) }
   show_listing(storefront.caller, edit tx, id)
 }

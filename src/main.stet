@@ -1,13 +1,13 @@
 // Decides how many singles, multipacks and bundles each storefront may advertise from one shelf of
 // stock. levels.stet and shares.stet divide the stock, offers.stet has the rules for changing an
-// offer, and division.stet applies both to the database.
+// offer, and schedule.stet applies both to the database.
 //
 // What enforces each of the rules in NOTES.md. Claims cover what's worked out, and the database's
 // rules, in database.stet and triggers.stet, cover what's saved.
 // 1. Raises fit in the free stock: the claims of offers.revise, and raises_fit_the_free_stock.
 // 2. Stock moves only after a confirmation: the claims in offers.stet,
 //    held_until_confirmed_or_sold, held_contents_never_change and held_listing_never_moves.
-// 3. A loss cuts the offers at once: division.after_loss, and offers_fit_the_stock.
+// 3. A loss cuts the offers at once: schedule.after_loss, and offers_fit_the_stock.
 // 4. No offer is above its maximum: the claims of offers.revise and Offer.within, and
 //    offer_is_within_its_maximum.
 // 5. Raises wait for a top-up: top_ups.stet, the claims of offers.revise, and
@@ -15,7 +15,7 @@
 // 6. Stock that's wanted isn't idle: the claims of offers.revise, and tests that a division
 //    follows each change.
 // 7. Offers follow changes under any clock: package.stet's limit on Clock.now,
-//    division.watch_for_stalls, and scenes/clocks.tests.
+//    schedule.watch_for_stalls, and scenes/clocks.tests.
 // 8. Storefronts are kept apart: access.stet, and tests that try each route.
 // 9. A storefront's codes differ: a unique key on the two.
 // 10. A move leaves orders and counts alone: only_an_orders_status_changes,
@@ -40,10 +40,10 @@ import ./access { Role }
 import ./accounts
 import ./bottlenecks
 import ./database
-import ./division
 import ./items
 import ./listings
 import ./orders
+import ./schedule
 import ./shortfalls
 
 fn add_routes(edit router: http.Router<Text>) {
@@ -53,9 +53,7 @@ fn add_routes(edit router: http.Router<Text>) {
   orders.add_routes(edit router)
   bottlenecks.add_routes(edit router)
   shortfalls.add_routes(edit router)
-  router.background(division.run_when_requested)
-  router.background(division.request_hourly)
-  router.background(division.watch_for_stalls)
+  schedule.add_background_work(edit router)
   router.health("/healthz", () => true)
 }
 

@@ -10,10 +10,10 @@ import server/row_ids { Id }
 import server/verbs { Verbs }
 import ./access { Caller, Orders, SalesDesk, Storefront, Turn, Warehouse }
 import ./counts { Counts, PlacedOrder, Refusal, Status }
-import ./division
 import ./fields { Code, Paging }
 import ./offers { Offer }
 import ./pieces { Contents, ItemId, Part, Stock }
+import ./schedule
 import ./shelf
 
 pub fn add_routes(edit router: http.Router<Text>) {
@@ -124,9 +124,9 @@ fn report_order(storefront: Storefront, edit tx: Tx, new: NewOrder) -> http.Resp
   // An order within its offer takes the same pieces from the offers as from the stock, so they
   // still fit.
   if is_within_offer {
-    division.request(edit tx, turn)
+    schedule.request_division(edit tx, turn)
   } else {
-    division.after_loss(edit tx, turn, contents.keys())
+    schedule.after_loss(edit tx, turn, contents.keys())
   }
 
   http.json(201, json.encode(show_order(storefront.caller, edit tx, id)))
@@ -257,7 +257,7 @@ fn close(
   tx.must_change("update {access.all_orders(turn)} set status = {order.status} where id = {id}")
 
   // Shipped pieces were already out of the available stock, so no offer changes.
-  if order.status == :canceled { division.request(edit tx, turn) }
+  if order.status == :canceled { schedule.request_division(edit tx, turn) }
   Order { ..before, status: order.status }
 }
 

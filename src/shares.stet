@@ -27,27 +27,28 @@ pub fn divide(stock: Stock, demands: [Demand]) -> List<Int> {
     }
   }
 
-  var division = Division { left: stock, units: List.filled(demands.size, 0) }
+  var handout = Handout { left: stock, units: List.filled(demands.size, 0) }
   for at, share in levels.fill(stock, demands) {
-    invariant division.adds_up(stock, demands)
+    invariant handout.adds_up(stock, demands)
 
-    division.give(demands, at, share.units)
+    handout.give(demands, at, share.units)
   }
 
   for at, demand in demands {
-    invariant division.adds_up(stock, demands)
-    invariant every done in 0..at { division.is_done(demands, done) }
+    invariant handout.adds_up(stock, demands)
+    invariant every done in 0..at { handout.is_done(demands, done) }
 
-    division.give(demands, at, max(demand.most, 0))
+    handout.give(demands, at, max(demand.most, 0))
   }
 
-  division.units
+  handout.units
 }
 
-type Division { left: Stock, units: List<Int> }
+// A running count of each demand's units, and of the stock that's left.
+type Handout { left: Stock, units: List<Int> }
 
 // What's given and what's left make up the stock, and nothing was given that wasn't there.
-spec fn Division.adds_up(self, stock: Stock, demands: [Demand]) -> Bool {
+spec fn Handout.adds_up(self, stock: Stock, demands: [Demand]) -> Bool {
   @units.size == demands.size
     and every at, units in @units { 0 <= units <= max(demands[at].most, 0) }
     and every item: ItemId {
@@ -57,18 +58,18 @@ spec fn Division.adds_up(self, stock: Stock, demands: [Demand]) -> Bool {
 }
 
 // The demand has all that it wants, or one of its items has run out.
-spec fn Division.is_done(self, demands: [Demand], at: Int) -> Bool {
+spec fn Handout.is_done(self, demands: [Demand], at: Int) -> Bool {
   0 <= at < min(demands.size, @units.size)
     and (@units[at] >= demands[at].most
       or any item, pieces in demands[at].contents { @left.count(item) < pieces })
 }
 
 // How many of `units` more a demand can be given.
-fn Division.room(self, demands: [Demand], at: Int, units: Int) -> Int {
+fn Handout.room(self, demands: [Demand], at: Int, units: Int) -> Int {
   @left.units_of(demands[at].contents, min(units, demands[at].most - @units[at]))
 }
 
-fn Division.give(edit self, demands: [Demand], at: Int, units: Int) {
+fn Handout.give(edit self, demands: [Demand], at: Int, units: Int) {
   claim every stock: Stock {
     if (old self).adds_up(stock, demands) { @adds_up(stock, demands) }
   }

@@ -1,4 +1,4 @@
-// A lemma for the claim that a division adds up.
+// A lemma for the claim that a handout adds up.
 part of shares
 
 proof fn pieces_after_giving(

@@ -1,6 +1,7 @@
 import keys
 import server/scenarios { kill }
 import server/test_db
+import ./offers { Offer }
 import ./scenes/scene
 
 test "each offer is saved to its own listing, whatever their order"
@@ -16,7 +17,7 @@ test "each offer is saved to its own listing, whatever their order"
       contents: Map(),
       sales: 0,
       is_paused: false,
-      offer: offers.Offer { offered: id * 10, held: id * 10, revision: 1 },
+      offer: Offer { offered: id * 10, held: id * 10, revision: 1 },
     })
 
     // This calls the server's own code, and a `with` in a helper wouldn't apply to that.
