@@ -1,5 +1,6 @@
+import ./division { Listing }
 import ./generated { Count, Drawn, stock_of }
-import ./offers { Listing, Offer }
+import ./offers { Offer }
 import ./pieces { Stock }
 import ./settings { Settings }
 
@@ -89,7 +90,7 @@ test "an item limits the listings whose next unit the offers ahead of it leave n
   drawn: List<Drawn<FewUnits>>,
 ) {
   available = stock_of(counts)
-  listings = offers.revise(List.filled_by(drawn.size, id => listing_of(drawn[id], id)), available)
+  listings = division.revise(List.filled_by(drawn.size, id => listing_of(drawn[id], id)), available)
   report = ranked(Shelf { listings, available })
   expect report.map(entry => -entry.limited.size).is_sorted()
 

@@ -1,18 +1,19 @@
 // Decides how many singles, multipacks and bundles each storefront may advertise from one shelf of
-// stock. levels.stet and shares.stet divide the stock, offers.stet has the rules for changing an
-// offer, and schedule.stet applies both to the database.
+// stock. offers.stet has the rules for one offer, and counts.stet those for an order's pieces.
+// division.stet works out all of the offers, from the shares of shares.stet and levels.stet.
+// schedule.stet decides when, shelf.stet loads what it needs, and offer_rows.stet saves the result.
 //
 // What enforces each of the rules in NOTES.md. Claims cover what's worked out, and the database's
 // rules, in database.stet and triggers.stet, cover what's saved.
-// 1. Raises fit in the free stock: the claims of offers.revise, and raises_fit_the_free_stock.
-// 2. Stock moves only after a confirmation: the claims in offers.stet,
+// 1. Raises fit in the free stock: the claims of division.revise, and raises_fit_the_free_stock.
+// 2. Stock moves only after a confirmation: the claims in offers.stet and division.stet,
 //    held_until_confirmed_or_sold, held_contents_never_change and held_listing_never_moves.
 // 3. A loss cuts the offers at once: schedule.after_loss, and offers_fit_the_stock.
-// 4. No offer is above its maximum: the claims of offers.revise and Offer.within, and
+// 4. No offer is above its maximum: the claims of division.revise and Offer.within, and
 //    offer_is_within_its_maximum.
-// 5. Raises wait for a top-up: top_ups.stet, the claims of offers.revise, and
+// 5. Raises wait for a top-up: top_ups.stet, the claims of division.revise, and
 //    raised_only_in_a_top_up.
-// 6. Stock that's wanted isn't idle: the claims of offers.revise, and tests that a division
+// 6. Stock that's wanted isn't idle: the claims of division.revise, and tests that a division
 //    follows each change.
 // 7. Offers follow changes under any clock: package.stet's limit on Clock.now,
 //    schedule.watch_for_stalls, and scenes/clocks.tests.

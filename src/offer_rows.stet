@@ -1,7 +1,7 @@
 // Saves the offers that a division has worked out, all in one statement.
 import server/db { Tx }
 import ./access { Turn }
-import ./offers { Listing }
+import ./division { Listing }
 
 // `revised` has the same listings as `loaded`, in the same order.
 pub fn save_changes(edit tx: Tx, turn: Turn, loaded: [Listing], take revised: List<Listing>) {

@@ -8,8 +8,8 @@ import server/db { Tx }
 import server/http
 import server/jobs_sql
 import ./access { Turn }
+import ./division
 import ./offer_rows
-import ./offers
 import ./pieces { ItemId }
 import ./shelf { Shelf }
 
@@ -18,7 +18,7 @@ const gathering_time = 500ms
 
 fn divide(edit tx: Tx, turn: Turn) {
   Shelf { listings, available } = shelf.load(edit tx, turn.survey())
-  offer_rows.save_changes(edit tx, turn, listings, offers.revise(listings, available))
+  offer_rows.save_changes(edit tx, turn, listings, division.revise(listings, available))
 }
 
 // ## After a change

@@ -3,7 +3,8 @@ import sql { Row }
 import server/db { Tx }
 import server/http
 import ./access { Survey }
-import ./offers { Listing, Offer }
+import ./division { Listing }
+import ./offers { Offer }
 import ./pieces { ItemId, Pieces, Stock }
 import ./settings { Settings }
 

@@ -1,5 +1,5 @@
 // Lemmas for the claims that `revise` hands the stock out.
-part of offers
+part of division
 
 proof fn one_more(listings: [Listing], units: [Int], at: Int, item: ItemId) {
   require units.size == listings.size, 0 <= at < listings.size, every each in units { each >= 0 }
