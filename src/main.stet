@@ -24,11 +24,13 @@
 // 11. The counts follow the records: counts_match_the_records.
 // 12. An order counts once: a unique key on its reference, order_closes_once, and the claims of
 //     Counts.ship.
-// 13. A cancellation frees its order's pieces: the claims in counts.stet, counts_match_the_records,
-//     and the rules that an order's parts are its listing's and never change.
+// 13. A cancellation frees its order's pieces: the claims in counts.stet,
+//     cancellation_leaves_no_trace in proofs/, counts_match_the_records, and the rules that an
+//     order's parts are its listing's and never change.
 // 14. No body closes part of an order: orders.check_whole_order, and scenes/orders.tests.
 // 15. An order that can't be filled says so: the claims of Counts.unfillable,
-//     fillable_units_were_available and unfillable_never_changes.
+//     fillable_order_is_on_the_shelf in proofs/, fillable_units_were_available and
+//     unfillable_never_changes.
 
 import cores
 import keys

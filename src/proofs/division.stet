@@ -33,7 +33,7 @@ proof fn next_one_fits(listings: [Listing], units: [Int], at: Int, stock: Stock,
 }
 
 // If no offer is above its share, the offers leave at least the pieces that any one of them lacks.
-proof fn shortfall_is_left(
+proof fn unmet_share_is_left(
   listings: [Listing],
   revised: [Listing],
   fair: [Int],
@@ -82,7 +82,7 @@ proof fn nothing_is_stuck(listings: [Listing], revised: [Listing], available: St
         revised[at].offer.offered == fair[at]
           or available.count(item) - offered_pieces(revised, item) >= pieces
       } by {
-        shortfall_is_left(listings, revised, fair, at, item)
+        unmet_share_is_left(listings, revised, fair, at, item)
       }
     }
 
