@@ -8,6 +8,7 @@ import ./settings { Settings }
 import ./shares
 import ./top_ups
 
+// As much of a listing as a division needs. `sales` is the units that it has recently sold.
 pub data Listing {
   id: Int,
   contents: Contents,
@@ -20,8 +21,10 @@ pub data Listing {
 
 fn Listing.phase(self) -> top_ups.Phase { top_ups.phase(@settings, @offer.offered, @is_mid_top_up) }
 
-// The listing stops here as stock is divided.
+// The listing stops here as stock is divided. That's all it takes to keep its offer at 0 while it's
+// paused, within its maximum, and from rising between top-ups.
 fn Listing.most(self) -> Int {
+  // The claims about shares call this function, so a slip here wouldn't break them.
   claim result
     == if @is_paused {
       0
@@ -37,7 +40,8 @@ fn Listing.most(self) -> Int {
 }
 
 // Returns the listings with their new offers. `available` is the stock on the shelf that no open
-// order needs. The loop tests each offer against the stock, so no way of dividing it can oversell.
+// order needs. The shares and the raises both come from shares.divide, which never gives more than
+// there is, so nothing here has to test them against the stock.
 pub fn revise(listings: [Listing], available: Stock) -> List<Listing> {
   claim terminates
   claim result.size == listings.size
@@ -93,65 +97,19 @@ pub fn revise(listings: [Listing], available: Stock) -> List<Listing> {
     }
   }
 
-  var free = free_stock(listings, available), unoffered = copy available
-  spec free_at_first = free
   fair = fair_shares(listings, available)
-  raises = raises_toward(listings, fair, free)
-  var revised = List<Listing>()
-  for at, listing in listings {
-    invariant revised.size == at
-    invariant every done in 0..at { follows(listings[done], revised[done]) }
-    invariant every done in 0..at { tracks_top_up(listings[done], revised[done], fair[done]) }
-    invariant every done in revised {
-      if done.is_paused { done.offer.offered == 0 }
-    }
+  raises = raises_toward(listings, fair, free_stock(listings, available))
+  revised = List.filled_by(listings.size, at => listings[at].revised(fair[at], raises[at]))
 
-    invariant every item: ItemId {
-      was_free = available.count(item) - held_pieces(listings, item)
-      free.count(item)
-          == was_free - (held_pieces(revised, item) - held_pieces(listings[..at], item))
-        and free.count(item) >= min(was_free, 0)
-    }
-
-    invariant every item: ItemId {
-      unoffered.count(item) == available.count(item) - offered_pieces(revised, item)
-        and unoffered.count(item) >= min(available.count(item), 0)
-    }
-
-    invariant every done in 0..at {
-      revised[done].offer.offered == min(fair[done], listings[done].offer.offered + raises[done])
-    }
-
-    invariant every item: ItemId {
-      offered_pieces(revised, item) <= pieces_for(listings, fair, at, item)
-        and held_pieces(revised, item) - held_pieces(listings[..at], item)
-          == pieces_for(listings, raises, at, item)
-    }
-
-    // The shares and the raises fit as a whole, so neither test against the stock takes any away.
-    proof next_one_fits(listings, fair, at, available, unoffered)
-    proof next_one_fits(listings, raises, at, free_at_first, free)
-
-    wanted = min(fair[at], listing.offer.offered + raises[at])
-    units = unoffered.units_of(listing.contents, if listing.is_paused { 0 } else { wanted })
-    prove units == wanted
-    raised_by = free.units_of(listing.contents, units - listing.offer.offered)
-    prove raised_by == raises[at]
-    offer = listing.offer.changed_to(min(units, listing.offer.offered + raised_by))
-    prove every item: ItemId {
-      pieces = pieces_in(listing, item)
-      offer.held * pieces == listing.offer.held * pieces + raised_by * pieces
-        and offer.offered * pieces <= fair[at] * pieces
-    }
-
-    free.set_aside(listing.contents, raised_by)
-    unoffered.set_aside(listing.contents, offer.offered)
-    is_mid_top_up = listing.phase().goes_on_after_division(offer.offered, fair[at])
-    revised.push(Listing { ..listing, offer, is_mid_top_up })
-  }
-
+  proof pieces_add_up(listings, revised, fair, raises)
   proof nothing_is_stuck(listings, revised, available, fair)
   revised
+}
+
+// An offer above its share is cut to it, and one below is given its raise.
+fn Listing.revised(self, share: Int, raise: Int) -> Listing {
+  offer = @offer.changed_to(min(share, @offer.offered + raise))
+  Listing { ..self, offer, is_mid_top_up: @phase().goes_on_after_division(offer.offered, share) }
 }
 
 // What's left of `available` after the stock that listings hold.
@@ -190,19 +148,19 @@ fn divide_among(listings: [Listing], stock: Stock, has: [Size], most: [Int]) -> 
   claim result.size == listings.size
   claim every at, units in result { 0 <= units <= max(most[at], 0) }
   claim every item: ItemId {
-    pieces_for(listings, result, listings.size, item) <= max(stock.count(item), 0)
+    pieces_for(listings, result, item) <= max(stock.count(item), 0)
   }
 
   claim every at, listing in listings {
     result[at] >= most[at] or any item, pieces in listing.contents {
-      stock.count(item) - pieces_for(listings, result, listings.size, item) < pieces
+      stock.count(item) - pieces_for(listings, result, item) < pieces
     }
   }
 
   demands = List.filled_by(listings.size, at => listings[at].demand(has[at], most[at]))
   units = shares.divide(stock, demands)
   prove every item: ItemId {
-    shares.pieces_for(demands, units, item) == pieces_for(listings, units, listings.size, item)
+    shares.pieces_for(demands, units, item) == pieces_for(listings, units, item)
   }
 
   units
@@ -253,10 +211,9 @@ spec fn has_enough(listing: Listing) -> Bool {
     or listing.settings.max_offer is some(most) and listing.offer.offered == most
 }
 
-// The pieces of an item that the first `count` listings take, if each has its `units`.
-spec fn pieces_for(listings: [Listing], units: [Int], count: Int, item: ItemId) -> Int {
-  range_list(0, min(count, listings.size))
-    .sum(at => (units.get(at) else 0) * pieces_in(listings[at], item))
+// The pieces of an item that the listings take, if each has its `units`.
+spec fn pieces_for(listings: [Listing], units: [Int], item: ItemId) -> Int {
+  range_list(0, listings.size).sum(at => (units.get(at) else 0) * pieces_in(listings[at], item))
 }
 
 // The shares fit in the stock, and leave too little for any listing to have another unit, unless it
@@ -264,12 +221,12 @@ spec fn pieces_for(listings: [Listing], units: [Int], count: Int, item: ItemId) 
 spec fn uses_up(listings: [Listing], available: Stock, fair: [Int]) -> Bool {
   fair.size == listings.size
     and every item: ItemId {
-      pieces_for(listings, fair, listings.size, item) <= max(available.count(item), 0)
+      pieces_for(listings, fair, item) <= max(available.count(item), 0)
     }
     and every at, listing in listings {
       0 <= fair[at] <= listing.most()
         and (fair[at] == listing.most() or any item, pieces in listing.contents {
-          available.count(item) - pieces_for(listings, fair, listings.size, item) < pieces
+          available.count(item) - pieces_for(listings, fair, item) < pieces
         })
     }
 }

@@ -1,34 +1,21 @@
-// Lemmas for the claims that `revise` hands the stock out.
+// Lemmas for the claims of `revise`.
 part of division
 
-proof fn one_more(listings: [Listing], units: [Int], at: Int, item: ItemId) {
-  require units.size == listings.size, 0 <= at < listings.size, every each in units { each >= 0 }
-  claim pieces_for(listings, units, at + 1, item)
-    == pieces_for(listings, units, at, item) + units[at] * pieces_in(listings[at], item)
-  claim pieces_for(listings, units, at, item) >= 0
-  claim pieces_for(listings, units, at + 1, item)
-    <= pieces_for(listings, units, listings.size, item)
-}
-
-// If all of the `units` fit in `stock`, a listing's own fit in what the earlier ones have `left`.
-proof fn next_one_fits(listings: [Listing], units: [Int], at: Int, stock: Stock, left: Stock) {
-  require units.size == listings.size, 0 <= at < listings.size, every each in units { each >= 0 }
-  require every item: ItemId {
-    pieces_for(listings, units, listings.size, item) <= max(stock.count(item), 0)
-      and left.count(item) >= stock.count(item) - pieces_for(listings, units, at, item)
+// The new offers take no more pieces than the shares do, and what's newly held is just the raises.
+proof fn pieces_add_up(listings: [Listing], revised: [Listing], fair: [Int], raises: [Int]) {
+  require revised.size == listings.size, fair.size == listings.size, raises.size == listings.size
+  require every at in 0..listings.size {
+    identical(revised[at].contents, listings[at].contents)
+      and revised[at].offer.offered <= fair[at]
+      and revised[at].offer.held == listings[at].offer.held + raises[at]
   }
 
   claim every item: ItemId {
-    pieces_for(listings, units, at + 1, item)
-      == pieces_for(listings, units, at, item) + units[at] * pieces_in(listings[at], item)
-  } by {
-    one_more(listings, units, at, item)
+    offered_pieces(revised, item) <= pieces_for(listings, fair, item)
   }
 
-  claim every item, pieces in listings[at].contents {
-    units[at] == 0 or units[at] * pieces <= left.count(item)
-  } by {
-    one_more(listings, units, at, item)
+  claim every item: ItemId {
+    held_pieces(revised, item) - held_pieces(listings, item) == pieces_for(listings, raises, item)
   }
 }
 
@@ -48,7 +35,7 @@ proof fn unmet_share_is_left(
 
   claim offered_pieces(revised, item)
       + (fair[at] - revised[at].offer.offered) * pieces_in(listings[at], item)
-    <= pieces_for(listings, fair, listings.size, item)
+    <= pieces_for(listings, fair, item)
 }
 
 proof fn nothing_is_stuck(listings: [Listing], revised: [Listing], available: Stock, fair: [Int]) {
@@ -87,7 +74,7 @@ proof fn nothing_is_stuck(listings: [Listing], revised: [Listing], available: St
     }
 
     prove every item: ItemId {
-      offered_pieces(revised, item) == pieces_for(listings, fair, listings.size, item)
+      offered_pieces(revised, item) == pieces_for(listings, fair, item)
     }
   }
 }
