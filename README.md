@@ -1,99 +1,86 @@
 # One Shelf, Many Listings
 
-An HTTP service, on Postgres, that decides how many singles, multipacks and bundles each storefront
-may advertise when they all draw on the same stock. It divides the stock by recent sales, takes it
-back from slow listings, and shows the seller which shared item is limiting the most of them, and
-what to reorder.
+This is an HTTP service for a seller who lists the same goods as singles, multipacks and bundles on
+several shopping sites. They all draw on one shelf, so the service decides how many of each a site may
+advertise. It divides the stock by recent sales, and takes it back from slow listings. It also shows
+the seller which shared item is limiting the most listings, and what to reorder. It keeps its data in
+Postgres.
+
+## The words that it uses
+There are three kinds of account. The *seller* sets up the goods, the *warehouse* records what arrives,
+breaks and ships, and each shopping site is a *storefront*, which reports its orders.
+
+- An *item* is one kind of goods, such as a soap. A *piece* is one of them.
+- A *listing* is something that one storefront sells. A *unit* is one of those, and the listing's
+  *contents* say which pieces it takes. One unit of a gift bundle might be three soaps and a box.
+- A listing is *offered* the units that its storefront should display.
+- Units are *held* for a listing while stock is set aside for them. All that's offered is held. When an
+  offer is cut, the rest stays held until it's sold or the storefront *confirms* the lower number.
+- An item's *available* pieces are those on hand, less those that open orders need.
+- Its *free* pieces are those that are available and aren't held. Only these can be newly offered.
+  Both counts can be negative if more has been promised than there is.
+
+After a change, the service divides the stock again. This *division* works out each listing's
+*share*, which is what it would be offered if no storefront had to confirm anything, and moves the
+offers toward those shares.
 
 ## Running it
-Postgres 14 or later has to be installed. This runs on a development database of its own, unless
-`DATABASE_URL` names one. `HOST` and `PORT` default to 127.0.0.1 and 8080, and several copies may
-share a database. Offers and records go by its clock, and not by theirs.
+You need Stet, and Postgres 14 or later. These commands make a token for the seller, and start the
+service on a development database of its own:
 
-    export ADMIN_TOKEN=$(openssl rand -hex 16)    # the seller's token
+    export ADMIN_TOKEN=$(openssl rand -hex 16); echo "export ADMIN_TOKEN=$ADMIN_TOKEN"
     stet build && kit/bin/with-database tmp/main
 
-In another shell, with the same `ADMIN_TOKEN`:
+Set `DATABASE_URL` to use another database. `HOST` and `PORT` default to 127.0.0.1 and 8080. Several
+copies may share a database. Offers and records go by its clock, and not by theirs.
 
-    api() { curl -s "127.0.0.1:8080$2" -H "Authorization: Bearer $1" ${3:+--json "$3"}; echo; }
+## From a receipt to a shipment
+The examples on this page follow one another. They need a new database, and curl 7.82 or later. Open
+another shell, and paste in the `export` line that was printed. Then add two storefronts and two items,
+and list a single, a two-for-one and a gift bundle:
+
+    api() { curl -s "127.0.0.1:8080$2" -H "Authorization: Bearer $1" ${3:+--json} ${3:+"$3"}; echo; }
 
     api $ADMIN_TOKEN /accounts '{"name":"Naver","role":"storefront"}'
+    api $ADMIN_TOKEN /accounts '{"name":"Coupang","role":"storefront"}'
     NAVER=$(api $ADMIN_TOKEN /accounts/2/token '{}' | cut -d'"' -f4)
+    COUPANG=$(api $ADMIN_TOKEN /accounts/3/token '{}' | cut -d'"' -f4)
     api $ADMIN_TOKEN /items '{"sku":"SOAP","name":"쌀겨 비누"}'
+    api $ADMIN_TOKEN /items '{"sku":"BOX","name":"선물 상자"}'
     api $ADMIN_TOKEN /listings '{"storefront_id":2,"code":"S1","title":"비누","contents":[{"item_id":1,"pieces":1}]}'
-    api $ADMIN_TOKEN /listings '{"storefront_id":2,"code":"S2","title":"비누 1+1","contents":[{"item_id":1,"pieces":2}]}'
-    api $ADMIN_TOKEN /items/1/receipts '{"pieces":90}'
-    sleep 2; api $NAVER /listings      # 30 singles and 30 two-for-ones are offered
+    api $ADMIN_TOKEN /listings '{"storefront_id":3,"code":"S2","title":"비누 1+1","contents":[{"item_id":1,"pieces":2}]}'
+    api $ADMIN_TOKEN /listings '{"storefront_id":3,"code":"G1","title":"선물 세트","contents":[{"item_id":1,"pieces":3},{"item_id":2,"pieces":1}]}'
+
+Five boxes and 105 soaps arrive, and the offers follow within about a second. The seller may do all
+that the warehouse does, so these examples use the seller's token for both.
+
+    api $ADMIN_TOKEN /items/2/receipts '{"pieces":5}'
+    api $ADMIN_TOKEN /items/1/receipts '{"pieces":105}'
+    sleep 2; api $ADMIN_TOKEN /listings    # 30 singles, 30 two-for-ones and 5 gifts are offered
+
+Coupang sells two gifts. Their pieces stay on the shelf until the order is shipped.
+
+    api $COUPANG /orders '{"reference":"C-1","listing_id":3,"quantity":2}'    # 6 soaps and 2 boxes
+    api $ADMIN_TOKEN /items/1              # 105 on hand, and 6 ordered
+    api $ADMIN_TOKEN /orders/1/ship '{}'
+    api $ADMIN_TOKEN /items/1              # 99 on hand, and none ordered
+
+Naver sells six singles, which makes that listing the best seller. It gets the two-for-ones' soap only
+once Coupang has confirmed their lower number.
 
     api $NAVER /orders '{"reference":"N-1","listing_id":1,"quantity":6}'
-    sleep 2; api $NAVER /listings/2    # cut to 10, with 30 still held
-    api $NAVER /listings/2/confirmations '{"revision":1,"displayed":10}'
-    sleep 2; api $NAVER /listings/1    # now raised to 64
-    api $ADMIN_TOKEN /bottlenecks
+    sleep 2; api $COUPANG /listings/2      # cut to 10, with 30 still held
+    api $COUPANG /listings/2/confirmations '{"revision":1,"displayed":10}'
+    sleep 2; api $NAVER /listings/1        # now raised to 64
 
-## Keeping offers steady, and reordering
-By default every piece is handed out, so each sale moves the other offers. Two settings on a listing
-say how much is enough. Both count its units, and are null unless the seller gives them. A `PATCH`
-clears one by null, and keeps one that it leaves out.
+Naver's customer cancels, which frees the six soaps. The seller then asks what's limiting the listings.
 
-- `max_offer`, from 1 to 1,000,000, is the most that it's offered. The others may have the rest, and
-  what nobody can take stays free. Lowering it below the offer cuts that at once, and the stock is
-  freed as the storefront confirms.
-- `top_up_at`, from 0 to 999,999 and below any `max_offer`, holds raises back until the offer is at or
-  below that number. The listing is then topped up until it reaches its share. Between top-ups it can
-  still be cut.
-
-`GET /shortfalls` lists each item of which more is `needed` than is `available`. What's needed is the
-pieces for every listing that isn't paused to have its `max_offer`, or one unit if it has none.
-What's available is on hand less ordered, and may be negative. Going on from above:
-
-    api $ADMIN_TOKEN /items '{"sku":"TOWEL","name":"수건"}'
-    api $ADMIN_TOKEN /items/2/receipts '{"pieces":100}'
-    api $ADMIN_TOKEN /listings '{"storefront_id":2,"code":"T1","title":"수건","contents":[{"item_id":2,"pieces":1}],"max_offer":50,"top_up_at":10}'
-    sleep 2; api $NAVER /listings/3    # 50 are offered, and the other 50 stay free
-
-    api $NAVER /orders '{"reference":"N-2","listing_id":3,"quantity":39}'
-    sleep 2; api $NAVER /listings/3    # 11, under the same revision
-    api $NAVER /orders '{"reference":"N-3","listing_id":3,"quantity":1}'
-    sleep 2; api $NAVER /listings/3    # topped up to 50
-
-    api $ADMIN_TOKEN /items/2/breakage '{"pieces":25}'
-    api $ADMIN_TOKEN /shortfalls
-    # {"items":[{"item_id":2,"sku":"TOWEL","name":"수건","needed":50,"available":35,"short":15}]}
-
-## Changing a listing's contents
-`PUT /listings/:id/contents` works only while no stock is held for the listing, and otherwise gets a 409
-`still_on_sale`. Orders that are already recorded keep their pieces.
-
-An order can't say which contents it was for, so it always takes the listing's present ones. If a soap
-sells out, you change its listing to two towels, and the site then reports one more sale of the soap,
-that's recorded as two towels, with no warning. So different goods are safer in a new listing.
-
-## Moving a listing
-`PATCH /listings/:id` takes a new `code`, a new `storefront_id`, or both. A code can be corrected at
-any time. A listing moves only while no stock is held for it, since its old storefront may still be
-selling that, and otherwise the reply is a 409 `still_on_sale`. So pause it, and wait for that
-storefront to report its sales and confirm 0. Going on from above:
-
-    api $ADMIN_TOKEN /accounts '{"name":"Coupang","role":"storefront"}'
-    COUPANG=$(api $ADMIN_TOKEN /accounts/3/token '{}' | cut -d'"' -f4)
-    change() { curl -s -X PATCH "127.0.0.1:8080$1" -H "Authorization: Bearer $ADMIN_TOKEN" --json "$2"; echo; }
-
-    change /listings/3 '{"is_paused":true}'
-    api $NAVER /listings/3/confirmations '{"revision":2,"displayed":0}'
-    change /listings/3 '{"storefront_id":3,"code":"C1","is_paused":false}'
-    sleep 2; api $COUPANG /listings/3    # the last 35 towels are offered here
-    api $NAVER /listings/3               # 404
-    api $NAVER /orders                   # N-2 and N-3 are still Naver's
-
-The listing keeps its id, title, contents, settings and recent sales, and has no `last_displayed` or
-`confirmed_at` until its new storefront confirms. Earlier orders stay with the storefront that
-reported them, which can still read, repeat and cancel them. A code that another listing has on that
-storefront gets a 409 `code_taken`, and one that's been left behind can be used again.
+    api $NAVER /orders/2/cancel '{}'
+    api $ADMIN_TOKEN /bottlenecks          # the soap limits listings 1 and 2
 
 ## Connecting a storefront
-Each listing has an `offer`. `offered` is the quantity to display, `held` is the quantity that has
-stock set aside for it, and `revision` goes up whenever the offer is raised. Repeat these steps:
+Each listing has an `offer`, which shows the units that are `offered` and `held`. Its `revision` goes up
+whenever the offer is raised. A storefront repeats these steps:
 
 1. Report each new order. Repeating a `reference` is safe.
 2. Read `GET /listings`, and display each `offered`, less anything sold that it doesn't yet reflect.
@@ -113,6 +100,71 @@ its units, and neither changes afterward.
   That's on hand less ordered, whatever listings hold, and a bundle goes by its scarcest item. So with
   120 available, an order for 300 shows 180, even if its listing held 510 and `oversold` is 0. It's null
   on an order that an older build recorded.
+
+## Canceling and shipping
+An order is canceled or shipped whole. On those routes any body but an empty object, such as
+`{"quantity":1}`, gets a 400 and changes nothing.
+
+**A quantity in the query string is ignored.** `POST /orders/1/cancel?quantity=1` cancels the whole
+order, and shipping with `?quantity=1` ships all of it.
+
+## Keeping offers steady, and reordering
+By default every piece is handed out, so each sale moves the other offers. Two settings on a listing
+say how much is enough. Both count its units, and are null unless the seller gives them. A `PATCH`
+clears one by null, and keeps one that it leaves out.
+
+- `max_offer`, from 1 to 1,000,000, is the most that it's offered. The others may have the rest, and
+  what nobody can take stays free. Lowering it below the offer cuts that at once, and the stock is
+  freed as the storefront confirms.
+- `top_up_at`, from 0 to 999,999 and below any `max_offer`, holds raises back until the offer is at or
+  below that number. The listing is then topped up until it reaches its share. Between top-ups it can
+  still be cut.
+
+`GET /shortfalls` lists each item of which more is `needed` than is `available`. What's needed is the
+pieces for every listing that isn't paused to have its `max_offer`, or one unit if it has none.
+Recent sales don't count toward it. This adds a towel with both settings, and then runs short of it:
+
+    api $ADMIN_TOKEN /items '{"sku":"TOWEL","name":"수건"}'
+    api $ADMIN_TOKEN /items/3/receipts '{"pieces":100}'
+    api $ADMIN_TOKEN /listings '{"storefront_id":2,"code":"T1","title":"수건","contents":[{"item_id":3,"pieces":1}],"max_offer":50,"top_up_at":10}'
+    sleep 2; api $NAVER /listings/4    # 50 are offered, and the other 50 stay free
+
+    api $NAVER /orders '{"reference":"N-2","listing_id":4,"quantity":39}'
+    sleep 2; api $NAVER /listings/4    # 11, under the same revision
+    api $NAVER /orders '{"reference":"N-3","listing_id":4,"quantity":1}'
+    sleep 2; api $NAVER /listings/4    # topped up to 50
+
+    api $ADMIN_TOKEN /items/3/breakage '{"pieces":25}'
+    api $ADMIN_TOKEN /shortfalls
+    # {"items":[{"item_id":3,"sku":"TOWEL","name":"수건","needed":50,"available":35,"short":15}]}
+
+## Changing a listing's contents
+`PUT /listings/:id/contents` works only while no stock is held for the listing, and otherwise gets a 409
+`still_on_sale`. Orders that are already recorded keep their pieces.
+
+An order can't say which contents it was for, so it always takes the listing's present ones. If a soap
+sells out, you change its listing to two towels, and the site then reports one more sale of the soap,
+that's recorded as two towels, with no warning. So different goods are safer in a new listing.
+
+## Moving a listing
+`PATCH /listings/:id` takes a new `code`, a new `storefront_id`, or both. A code can be corrected at
+any time. A listing moves only while no stock is held for it, since its old storefront may still be
+selling that, and otherwise the reply is a 409 `still_on_sale`. So pause it, and wait for that
+storefront to report its sales and confirm 0. This moves the towel to Coupang:
+
+    change() { curl -s -X PATCH "127.0.0.1:8080$1" -H "Authorization: Bearer $ADMIN_TOKEN" --json "$2"; echo; }
+
+    change /listings/4 '{"is_paused":true}'
+    api $NAVER /listings/4/confirmations '{"revision":2,"displayed":0}'
+    change /listings/4 '{"storefront_id":3,"code":"C1","is_paused":false}'
+    sleep 2; api $COUPANG /listings/4    # the last 35 towels are offered here
+    api $NAVER /listings/4               # 404
+    api $NAVER /orders                   # N-2 and N-3 are still Naver's
+
+The listing keeps its id, title, contents, settings and recent sales, and has no `last_displayed` or
+`confirmed_at` until its new storefront confirms. Earlier orders stay with the storefront that
+reported them, which can still read, repeat and cancel them. A code that another listing has on that
+storefront gets a 409 `code_taken`, and one that's been left behind can be used again.
 
 ## Routes
 Send a bearer token. The seller may also do all that the warehouse does, and a storefront reaches only
@@ -148,9 +200,7 @@ Lists other than the bottlenecks come in pages of up to 500 (`?limit=`). Pass a 
 `?after=`. Send an `Idempotency-Key` header with a receipt or breakage, so that a retry within a day
 counts once.
 
-An order is canceled or shipped whole. On those routes any body but an empty object, such as
-`{"quantity":1}`, gets a 400 and changes nothing.
-
+## Limits
 Up to 20,000 listings can be on sale, each with up to 20 items and 1,000 pieces of each. The shelf
 holds up to a billion of an item, and an order has up to 100,000 units.
 
@@ -160,11 +210,8 @@ one unit took 17 to 63 seconds when they were oversold, and under 3 seconds when
 many arrive at once, some may get a 503.
 
 ## What's proved, and what's tested
-After a change, the service divides the stock again. This *division* works out each listing's
-*share*, which is what it would be offered if no storefront had to confirm anything, and moves the
-offers toward those shares.
-
-**Proved,** of the functions that work out offers (src/offers.stet), for any stock and listings:
+**These rules are proved** of the functions that work out offers (src/offers.stet and
+src/division.stet), for any stock and listings:
 - A division's raises, broken down into pieces, fit in the stock that was free. Each has a new
   revision.
 - After a division, all of the offers together fit in the stock that no order needs. What's held may
@@ -186,7 +233,7 @@ offers toward those shares.
 That the shares are fair isn't proved: giving everything to one listing would meet these rules. It's
 only tested that each gets one unit first, and that the rest follows recent sales.
 
-**Proved,** of the functions that work out an order's pieces (src/counts.stet):
+**These rules are proved** of the functions that work out an order's pieces (src/counts.stet):
 - An order sets aside its quantity times each of its listing's pieces, and keeps that list.
 - Its `unfillable` is exactly the units that the available pieces can't make. If that's 0, then once
   it's placed, no more of any of its items is ordered than is on hand.
@@ -199,8 +246,8 @@ These proofs cover the answers that those functions work out. They don't show th
 gets an answer, that the right rows are read, or that the answer is saved. One step of saving is
 proved: a division's offers are sent to the database in order, each with its own listing's id.
 
-**Checked by the database, on every write by any route or job.** These aren't proved. A change that
-breaks one is rolled back, and src/database.tests sends such changes.
+**The database checks these rules** on every write by any route or job. They aren't proved. A change
+that breaks one is rolled back, and src/database.tests sends such changes.
 - An item's `on_hand` is its receipts less its breakage and shipments, and its `ordered` is the
   pieces of its open orders. So a cancellation that frees any other pieces is refused.
 - A new order has exactly its listing's pieces, and they never change. It's closed once, and nothing
@@ -223,12 +270,17 @@ Those checks count on each writer taking the shelf's lock. They can't tell who s
 or for which revision. And nothing here can tell whether a storefront has counted its unreported
 sales, or displays what it confirms.
 
-**Only tested:** that shares and raises follow recent sales; the bottleneck ranking; the shortfalls;
-what a change of settings does to a top-up; what a move keeps and clears; that a division follows each
-change that needs one, whatever the clocks say; which bodies canceling and shipping accept; the
-lists' filters; that the routes accept valid requests, and reply with what was saved; loading and
-locking; who may call what; and that a storefront can't learn another's codes, titles or references.
-The tests include:
+**The rest is only tested:**
+- Shares and raises follow recent sales, and the bottlenecks and the shortfalls are right.
+- A change of settings keeps or ends a top-up as it should, and a move keeps and clears what it should.
+- A division follows each change that needs one, whatever the clocks say.
+- The routes accept valid requests, load and lock the right rows, and reply with what was saved.
+  Canceling and shipping refuse the wrong bodies, and the lists' filters work.
+- Each role may call only its own routes, and a storefront can't learn another's codes, titles or
+  references.
+
+To check all of this, run `stet prove --thorough` and then `stet test --thorough --scripts`. The tests
+include:
 - Generated shelves, on which the shares are compared with handing out one unit at a time, and the
   bottlenecks with the offers.
 - Random orders, receipts, confirmations, settings and moves, after which the offers, the shortfalls
