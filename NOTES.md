@@ -105,9 +105,9 @@ The top of src/main.stet says what enforces each of these.
   and can only be corrected as breakage.
 - Nothing is deleted. To retire a listing, pause it. It counts toward the 20,000 until it holds
   nothing.
-- A request that's retried within a day under its `Idempotency-Key` gets its first reply again, and
-  changes nothing. That goes for a confirmation from before a move, and for a cancellation or shipment
-  that an older build answered, whose reply has no `unfillable`. Reporting an order and asking for a
-  token ignore that header.
+- A saved request that's retried within a day under its `Idempotency-Key` gets its first reply again,
+  and changes nothing. That goes for a confirmation from before a move, and for a cancellation or
+  shipment that an older build answered, whose reply has no `unfillable`. Reporting an order and asking
+  for a token ignore that header.
 - A database from the first release is checked as it's upgraded. If its counts don't match its
   records, or its offers don't fit its stock, the server doesn't start until they're corrected.

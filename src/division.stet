@@ -24,7 +24,7 @@ fn Listing.phase(self) -> top_ups.Phase { top_ups.phase(@settings, @offer.offere
 // The listing stops here as stock is divided. That's all it takes to keep its offer at 0 while it's
 // paused, within its maximum, and from rising between top-ups.
 fn Listing.most(self) -> Int {
-  // The claims about shares call this function, so a slip here wouldn't break them.
+  // The claims about shares call this function, so only its own claim would catch a slip here.
   claim result
     == if @is_paused {
       0
